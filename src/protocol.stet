@@ -43,3 +43,5 @@ pub fn Run.add_to(self, edit entries: List<Translation>, start: Size = 0) {
 pub fn Run.of(entries: [Translation], from: Size, to: Size) -> Run {
   Run { offset: from, entries: copy entries[from..to] }
 }
+
+pub fn is_majority(count: Size, server_count: Size) -> Bool { 2 * count > server_count }
