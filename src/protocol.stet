@@ -22,16 +22,34 @@ pub type Seat = Size
 // Consecutive entries of a segment, of which the first is at `offset`.
 pub data Run { offset: Size, entries: List<Translation> }
 
+// Closes a segment: it has `length` entries, and the next segment is in `home`.
+pub data Link { length: Size, home: City }
+
+// Names one attempt at a move. Only a city's own mover uses its ballots.
+pub data Ballot { round: Size, city: City }
+
+pub data Proposal { ballot: Ballot, link: Link }
+
+// What a sealed server tells a mover: how many entries it holds, and what it last accepted.
+pub data Report { count: Size, vote: Proposal? }
+
 pub type Message =
-  | submit(Translation)              // An office asks the sequencer to append this.
-  | store(Run)                       // The sequencer asks the servers to keep these.
+  | submit(Translation)  // An office asks the sequencer to append this.
+  | store(Run)  // The sequencer asks the servers to keep these.
   | stored(seat: Seat, count: Size)  // An unsealed server holds this many entries.
-  | acknowledged(Run)                // The sequencer tells the offices that a majority holds these.
-  | heartbeat(acknowledged: Size)    // The sequencer is alive, and has acknowledged this many.
+  | acknowledged(Run)  // The sequencer tells the offices that a majority holds these.
+  | heartbeat(acknowledged: Size)  // The sequencer is alive, and has acknowledged this many.
   | fetch(seat: Seat, offset: Size)  // A server asks its peers for the entries that it lacks.
-  | fetched(seat: Seat, Run)         // A peer's answer, which may go beyond what's acknowledged.
-  | read(city: City, offset: Size)   // An office asks the servers what comes next.
-  | page(city: City, Run)            // A server's answer, which has only permanent entries.
+  | fetched(seat: Seat, Run)  // A peer's answer, which may go beyond what's acknowledged.
+  | read(city: City, offset: Size)  // An office asks the servers what comes next.
+  | page(city: City, Run)  // A server's answer, which has only permanent entries.
+  | seal(Ballot)  // A mover asks the servers to stop, and to turn down earlier ballots.
+  | sealed(seat: Seat, Ballot, Report)  // A server has promised both.
+  | propose(Proposal)  // A mover asks the servers to accept a link.
+  | accepted(seat: Seat, Proposal)  // A server has done so, and holds every entry up to it.
+  | outbid(city: City, Ballot)  // A server tells a mover that it has promised this later ballot.
+  | linked(Link)  // A majority has accepted this link, so it's final.
+  | refused  // A sealed server tells the sequencer to stop.
 
 // Adds the part of a run that `entries` lacks, where the run's segment begins at `start`. A run
 // that would leave a gap adds nothing.
@@ -45,3 +63,7 @@ pub fn Run.of(entries: [Translation], from: Size, to: Size) -> Run {
 }
 
 pub fn is_majority(count: Size, server_count: Size) -> Bool { 2 * count > server_count }
+
+pub fn Ballot.is_before(self, other: Ballot) -> Bool {
+  @round < other.round or (@round == other.round and Int(@city) < Int(other.city))
+}

@@ -1,8 +1,15 @@
 // Short ways to write values in tests.
-import ./protocol { Run, Translation }
+import ./protocol { Ballot, City, Link, Proposal, Run, Translation }
 
 pub fn french(document: Size) -> Translation { Translation { document, language: :french } }
 
 pub fn run_at(offset: Size, documents: [Size]) -> Run {
   Run { offset, entries: documents.map(document => french(document)) }
+}
+
+pub fn ballot_of(round: Size, city: City) -> Ballot { Ballot { round, city } }
+
+// A city's proposal to end the segment at `length`, and bring the log to itself.
+pub fn bid(round: Size, city: City, length: Size) -> Proposal {
+  Proposal { ballot: ballot_of(round, city), link: Link { length, home: city } }
 }

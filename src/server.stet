@@ -1,32 +1,49 @@
-// The rules of a server, which keeps a copy of one segment.
-import ./protocol { City, Message, Run, Seat, Translation }
+// The rules of a server, which keeps a copy of one segment and votes on the link that closes it.
+import ./protocol { Ballot, City, Link, Message, Proposal, Report, Run, Seat, Translation }
 
 pub type Server {
   pub readonly seat: Seat,
-  // This is on disk.
+  // These are on disk.
   pub readonly entries: List<Translation> = [],
-  // This is in memory.
+  pub readonly promised: Ballot? = none,
+  pub readonly vote: Proposal? = none,
+  pub readonly link: Link? = none,
+  // These are in memory.
   pub readonly acknowledged: Size = 0,
+  pub readonly waiting: Proposal? = none,  // It can't be accepted until its entries arrive.
 }
 
 pub fn Server.new(seat: Seat) -> Server { Server { seat } }
 
-pub fn Server.crash(edit self) { @acknowledged = 0 }
+pub fn Server.is_sealed(self) -> Bool { @promised is not none or @link is not none }
+
+pub fn Server.crash(edit self) {
+  @acknowledged = 0
+  @waiting = none
+}
 
 pub fn Server.receive(edit self, message: Message) -> Message? {
   match message {
+    :store(_) | :heartbeat(_) if @is_sealed() => :refused
     :store(run) | :fetched(_, run) => @store(run)
     :heartbeat(acknowledged) => @hear_heartbeat(acknowledged)
     :fetch(peer, offset) => @share(peer, offset)
     :read(city, offset) => @read(city, offset)
+    :seal(ballot) => @seal(ballot)
+    :propose(proposal) => @consider(proposal)
+    :linked(link) => @adopt(link)
     else => none
   }
 }
 
-fn Server.store(edit self, run: Run) -> Message {
+// A sealed server still takes entries from its peers, but never confirms them to the sequencer.
+fn Server.store(edit self, run: Run) -> Message? {
   if run.offset > @entries.size { return @catch_up() }
   run.add_to(edit @entries)
-  :stored(@seat, @entries.size)
+  if not @is_sealed() { return :stored(@seat, @entries.size) }
+  proposal = try @waiting
+  if @entries.size < proposal.link.length { return none }
+  @consider(proposal)
 }
 
 fn Server.hear_heartbeat(edit self, acknowledged: Size) -> Message? {
@@ -42,6 +59,39 @@ fn Server.share(self, peer: Seat, offset: Size) -> Message? {
 }
 
 fn Server.read(self, city: City, offset: Size) -> Message? {
-  end = min(@acknowledged, @entries.size)
-  if offset < end { :page(city, Run.of(@entries, offset, end)) } else { none }
+  permanent = @link?.length else @acknowledged
+  if offset >= permanent { return :linked(try @link) }
+  if @entries.size < permanent { return @catch_up() }
+  :page(city, Run.of(@entries, offset, permanent))
+}
+
+fn Server.seal(edit self, ballot: Ballot) -> Message {
+  if @later_promise(ballot) is some(rival) { return :outbid(ballot.city, rival) }
+  @promised = ballot
+  :sealed(@seat, ballot, Report { count: @entries.size, vote: @vote })
+}
+
+// The segment's last entries may be on just one server. Voting only once they're here means that
+// a link can't become final until a majority holds them.
+fn Server.consider(edit self, proposal: Proposal) -> Message {
+  if @later_promise(proposal.ballot) is some(rival) { return :outbid(proposal.ballot.city, rival) }
+  @promised = proposal.ballot
+  if @entries.size < proposal.link.length {
+    @waiting = proposal
+    return @catch_up()
+  }
+
+  @waiting = none
+  @vote = proposal
+  :accepted(@seat, proposal)
+}
+
+fn Server.later_promise(self, ballot: Ballot) -> Ballot? {
+  promised = try @promised
+  if ballot.is_before(promised) { promised } else { none }
+}
+
+fn Server.adopt(edit self, link: Link) -> Message? {
+  @link = link
+  if @entries.size < link.length { @catch_up() } else { none }
 }
