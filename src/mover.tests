@@ -1,0 +1,69 @@
+import ./samples { ballot_of, bid }
+
+// Brussels's mover for a segment in Strasbourg, sealing it in the given round.
+fn sealing(round: Size, server_count: Size = 3) -> Mover {
+  var mover = Mover(:brussels, :strasbourg, server_count)
+  for _ in 0..round { _ = mover.begin(:brussels) }
+  mover
+}
+
+fn Mover.hear(edit self, seat: Seat, count: Size, vote: Proposal? = none) -> Message? {
+  @receive(:sealed(seat, @ballot, Report { count, vote }))
+}
+
+test "a move seals a majority, ends the segment at the longest copy, and wins a vote" {
+  var mover = sealing(1)
+  proposal = bid(1, :brussels, 7)
+  expect mover.hear(0, 7) is none
+  expect mover.hear(0, 7) is none
+  expect mover.tick() == :seal(proposal.ballot)
+  expect mover.hear(2, 5) == :propose(proposal)
+  expect mover.receive(:accepted(1, proposal)) is none
+  expect mover.receive(:accepted(1, proposal)) is none
+  expect mover.tick() == :propose(proposal)
+  expect mover.receive(:accepted(0, proposal)) == :linked(proposal.link)
+  expect mover.begin(:luxembourg) == :linked(proposal.link)
+}
+
+test "a mover carries through the latest vote in place of its own wish" {
+  var mover = sealing(3, server_count: 5)
+  latest = bid(2, :luxembourg, 4)
+  _ = mover.hear(0, 9, bid(1, :luxembourg, 9))
+  _ = mover.hear(1, 4, latest)
+  expect mover.hear(2, 6, bid(2, :strasbourg, 6))
+    == :propose(Proposal { ballot: ballot_of(3, :brussels), link: latest.link })
+}
+
+test "answers to an earlier attempt don't count" {
+  var mover = sealing(2)
+  earlier = bid(1, :brussels, 0)
+  for seat in 0..3 {
+    expect mover.receive(:sealed(seat, earlier.ballot, Report { count: 0, vote: none })) is none
+  }
+
+  _ = mover.receive(:outbid(:brussels, ballot_of(1, :luxembourg)))
+  for seat in 0..2 { _ = mover.hear(seat, 0) }
+  for seat in 0..3 { expect mover.receive(:accepted(seat, earlier)) is none }
+  expect mover.tick() == :propose(bid(2, :brussels, 0))
+}
+
+test "a mover that's outbid gives way, and bids higher next time, even after a crash" {
+  var mover = sealing(1)
+  _ = mover.receive(:outbid(:brussels, ballot_of(5, :strasbourg)))
+  expect mover.tick() is none
+  mover.crash()
+  expect mover.begin(:brussels) == :seal(ballot_of(6, :brussels))
+}
+
+test "a silent sequencer is replaced in the same city" {
+  var mover = Mover(:brussels, :strasbourg, 1)
+  for _ in 0..3 {
+    _ = mover.receive(:heartbeat(0))
+    for _ in 0..10 { expect mover.tick() is none }
+  }
+
+  ballot = ballot_of(1, :brussels)
+  expect mover.tick() == :seal(ballot)
+  expect mover.hear(0, 2)
+    == :propose(Proposal { ballot, link: Link { length: 2, home: :strasbourg } })
+}
