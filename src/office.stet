@@ -1,0 +1,55 @@
+// The rules of a city's office, which follows the chain as a reader and submits the translations
+// that are approved there.
+import ./protocol { City, Link, Message, Run, Translation }
+
+pub type Office {
+  pub readonly city: City,
+  pub readonly chain: List<Link> = [],  // The links of the segments that it has read to the end.
+  pub readonly start: Size = 0,         // The position at which its current segment starts.
+  pub readonly log: List<Translation> = [],
+  pub readonly logged: Set<Translation> = Set(),
+  pub readonly pending: Deque<Translation> = Deque(),
+}
+
+pub fn Office.new(city: City) -> Office { Office { city } }
+
+// The number of the segment that the office's messages are about.
+pub fn Office.segment(self) -> Size { @chain.size }
+
+pub fn Office.approve(edit self, translation: Translation) {
+  if not @logged.has(translation) { @pending.push_back(translation) }
+}
+
+// What the office sends at each tick, and whenever it has made progress. A translation whose
+// acknowledgment never came can safely be sent to a new segment, since the office gets there only
+// by reading all of the earlier ones.
+pub fn Office.requests(self) -> List<Message> {
+  var requests: List<Message> = [:read(@city, @log.size - @start)]
+  if @pending.first() is some(next) and not @logged.has(next) { requests.push(:submit(next)) }
+  requests
+}
+
+// Returns whether the office made progress.
+pub fn Office.receive(edit self, segment: Size, message: Message) -> Bool {
+  if segment != @segment() { return false }
+  match message {
+    :acknowledged(run) | :page(_, run) => @learn(run)
+    :linked(link) => @follow(link)
+    else => false
+  }
+}
+
+fn Office.learn(edit self, run: Run) -> Bool {
+  known = @log.size
+  run.add_to(edit @log, @start)
+  @logged.extend(@log[known..])
+  while @pending.first() is some(next) and @logged.has(next) { _ = @pending.pop_front() }
+  @log.size > known
+}
+
+fn Office.follow(edit self, link: Link) -> Bool {
+  if @log.size - @start < link.length { return false }
+  @chain.push(link)
+  @start += link.length
+  true
+}
