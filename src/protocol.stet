@@ -67,3 +67,21 @@ pub fn is_majority(count: Size, server_count: Size) -> Bool { 2 * count > server
 pub fn Ballot.is_before(self, other: Ballot) -> Bool {
   @round < other.round or (@round == other.round and Int(@city) < Int(other.city))
 }
+
+// Where a message about some segment can go. A city's machine runs its office and its movers.
+pub type Node = server(Seat) | sequencer | city(City)
+
+pub fn Message.recipients(self, server_count: Size) -> List<Node> {
+  servers = List.filled_by(server_count, seat => Node.server(seat))
+  cities = City.all.map(city => Node.city(city))
+  match self {
+    :submit(_) | :stored(_, _) | :refused => [:sequencer]
+    :store(_) | :fetch(_, _) | :read(_, _) | :seal(_) | :propose(_) => servers
+    :acknowledged(_) => cities
+    :heartbeat(_) | :linked(_) => servers + cities
+    :fetched(seat, _) => [:server(seat)]
+    :page(city, _) | :outbid(city, _) => [:city(city)]
+    :sealed(_, ballot, _) => [:city(ballot.city)]
+    :accepted(_, proposal) => [:city(proposal.ballot.city)]
+  }
+}

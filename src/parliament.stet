@@ -1,0 +1,85 @@
+// Every node, and the messages in flight between them. There's no clock or chance here: the caller
+// plays the network, and may deliver any message to any node, late, repeatedly or never.
+import ./office { Office }
+import ./protocol { City, Link, Message, Node, Translation }
+import ./segment { Segment, Step }
+
+pub const first_home = City.strasbourg
+
+pub data Packet { segment: Size, sender: Node, message: Message }
+
+// Packets are numbered in the order that they're sent.
+pub type Ticket = Size
+
+pub type Parliament {
+  pub readonly server_count: Size,
+  pub readonly segments: List<Segment>,
+  pub readonly chain: List<Link> = [],  // No node reads this. Each learns the links from messages.
+  pub readonly offices: List<Office>,   // There's one for each city.
+  pub readonly in_flight: Map<Ticket, Packet> = Map(),
+  pub readonly next_ticket: Ticket = 0,
+}
+
+pub fn Parliament.new(server_count: Size) -> Parliament {
+  Parliament {
+    server_count,
+    segments: [Segment(first_home, server_count)],
+    offices: City.all.map(city => Office(city)),
+  }
+}
+
+pub fn Parliament.approve(edit self, city: City, translation: Translation) {
+  @offices[Int(city)].approve(translation)
+}
+
+// The city tries to close the latest segment that it knows of, and bring the log to itself.
+pub fn Parliament.request_move(edit self, city: City) {
+  @step(@offices[Int(city)].segment(), :city(city), :begin_move(city, city))
+}
+
+pub fn Parliament.tick_city(edit self, city: City) {
+  @step(@offices[Int(city)].segment(), :city(city), :tick(:city(city)))
+  @send_requests(city)
+}
+
+pub fn Parliament.tick_sequencer(edit self, segment: Size) {
+  @step(segment, :sequencer, :tick(:sequencer))
+}
+
+// The node loses what it held in memory.
+pub fn Parliament.crash(edit self, segment: Size, node: Node) { @step(segment, node, :crash(node)) }
+
+// The packet stays in flight until it's discarded.
+pub fn Parliament.deliver(edit self, ticket: Ticket, node: Node) {
+  packet = @in_flight.get(ticket) else panic("a discarded packet was delivered")
+  @step(packet.segment, node, :receive(node, packet.message))
+  if node is :city(city) and @offices[Int(city)].receive(packet.segment, packet.message) {
+    @send_requests(city)
+  }
+}
+
+pub fn Parliament.discard(edit self, ticket: Ticket) { _ = @in_flight.swap_remove(ticket) }
+
+fn Parliament.step(edit self, segment: Size, sender: Node, step: Step) {
+  message = @segments[segment].step(step) else return
+
+  // The next segment's machines start, blank, when a link is first announced.
+  if message is :linked(link) and segment == @chain.size {
+    @chain.push(link)
+    @segments.push(Segment(link.home, @server_count))
+  }
+
+  @send(Packet { segment, sender, message })
+}
+
+fn Parliament.send_requests(edit self, city: City) {
+  segment = @offices[Int(city)].segment()
+  for message in @offices[Int(city)].requests() {
+    @send(Packet { segment, sender: :city(city), message })
+  }
+}
+
+fn Parliament.send(edit self, take packet: Packet) {
+  @in_flight[@next_ticket] = packet
+  @next_ticket += 1
+}

@@ -1,0 +1,99 @@
+// These tests play the network by hand, to stage races that chance seldom reaches.
+import ./samples { french }
+
+// Delivers packets in order until there are none, and loses those that `arrives` turns down.
+fn Parliament.flush(edit self, arrives: fn(Packet, Node) -> Bool) {
+  while @in_flight.keys().min() is some(ticket) {
+    packet = @in_flight.get(ticket) else panic("it's a key")
+    for node in packet.message.recipients(@server_count) {
+      if arrives(packet, node) { @deliver(ticket, node) }
+    }
+
+    @discard(ticket)
+  }
+}
+
+// Runs on a sound network for a while, without one of the first segment's nodes if it's `lost`.
+fn Parliament.settle(edit self, lost: Node? = none) {
+  for _ in 0..30 {
+    for segment in 0..@segments.size { @tick_sequencer(segment) }
+    for city in City.all { @tick_city(city) }
+    @flush((packet, node) => packet.segment > 0 or node != lost)
+  }
+}
+
+fn Parliament.expect_everyone_sees(self, chain: [(Size, City)], documents: [Size]) {
+  for office in @offices {
+    expect office.chain.map(link => (link.length, link.home)) == chain
+    expect office.log.map(translation => translation.document) == documents
+  }
+}
+
+// Strasbourg's first translation has reached server 0 alone, and so isn't acknowledged.
+fn with_one_copy() -> Parliament {
+  var parliament = Parliament(3)
+  parliament.approve(:strasbourg, french(1))
+  parliament.tick_city(:strasbourg)
+  parliament.flush((_, node) => node is :sequencer | :server(0))
+  parliament
+}
+
+test "two offices that submit the same translation get one entry" {
+  var parliament = Parliament(3)
+  for city in City.all { parliament.approve(city, french(1)) }
+  parliament.settle()
+  parliament.expect_everyone_sees([], [1])
+}
+
+test "three moves at once produce one successor" {
+  var parliament = Parliament(3)
+  parliament.approve(:brussels, french(1))
+  parliament.settle()
+  for city in City.all { parliament.request_move(city) }
+  parliament.approve(:brussels, french(2))
+  parliament.settle()
+  parliament.expect_everyone_sees([(1, :luxembourg)], [1, 2])
+}
+
+test "recovery keeps an unacknowledged entry that it finds, and doesn't add it again" {
+  var parliament = with_one_copy()
+  parliament.crash(0, :sequencer)
+  parliament.settle()
+  parliament.expect_everyone_sees([(1, :strasbourg)], [1])
+}
+
+test "an entry that the seal misses goes to the next segment" {
+  var parliament = with_one_copy()
+  parliament.request_move(:brussels)
+  parliament.flush((_, node) => node != :server(0))
+  parliament.settle()
+  parliament.expect_everyone_sees([(0, :brussels)], [1])
+}
+
+test "a sealed segment's last entry outlives the one server that first held it" {
+  var parliament = with_one_copy()
+  parliament.request_move(:brussels)
+  parliament.flush((packet, _) => packet.message is not :linked(_))
+  parliament.settle(lost: :server(0))
+  parliament.expect_everyone_sees([(1, :brussels)], [1])
+}
+
+test "a rival completes the move of a city that crashed just as it won" {
+  var parliament = with_one_copy()
+  parliament.request_move(:brussels)
+  parliament.flush((packet, node) => node != :server(0) and packet.message is not :accepted(_, _))
+  parliament.crash(0, :city(:brussels))
+  parliament.request_move(:luxembourg)
+  parliament.settle(lost: :server(2))
+  parliament.expect_everyone_sees([(0, :brussels)], [1])
+}
+
+test "a sequencer that hasn't heard of the move can't acknowledge anything new" {
+  var parliament = with_one_copy()
+  parliament.request_move(:brussels)
+  parliament.flush((_, node) => node is not :server(0) | :city(:strasbourg))
+  parliament.tick_city(:strasbourg)
+  parliament.flush((packet, _) => packet.message is not :refused | :read(_, _))
+  expect parliament.segments[0].sequencer?.acknowledged == 0
+  expect parliament.offices.all(office => office.log.is_empty())
+}
