@@ -3,7 +3,7 @@
 import ./protocol { Ballot, City, Link, Message, Proposal, Report, Seat, is_majority }
 
 pub type Phase =
-  | watching(silent_ticks: Size)
+  | watching
   | sealing(destination: City, reports: List<Report?>)
   | proposing(Link, votes: List<Bool>)
   | done(Link)
@@ -12,23 +12,29 @@ pub type Mover {
   pub readonly server_count: Size,
   pub readonly home: City,      // Where the segment is, and so where a recovery keeps the log.
   pub readonly ballot: Ballot,  // This is on disk, so that no ballot is used twice.
-  pub readonly phase: Phase = :watching(0),
+  pub readonly phase: Phase = :watching,
+  waited: Size = 0,  // Ticks since the phase began, or since the last heartbeat while watching.
 }
 
 pub fn Mover.new(city: City, home: City, server_count: Size) -> Mover {
   Mover { server_count, home, ballot: Ballot { round: 0, city } }
 }
 
-pub fn Mover.crash(edit self) { @phase = :watching(0) }
+pub fn Mover.crash(edit self) { @enter(:watching) }
+
+fn Mover.enter(edit self, take phase: Phase) {
+  @phase = phase
+  @waited = 0
+}
 
 pub fn Mover.begin(edit self, destination: City) -> Message {
   if @phase is :done(link) { return :linked(link) }
   @ballot.round += 1
-  @phase = :sealing(destination, List<Report?>.filled(@server_count, none))
+  @enter(:sealing(destination, List<Report?>.filled(@server_count, none)))
   :seal(@ballot)
 }
 
-// How many ticks a city waits for a heartbeat before it recovers. These differ by more than a move
+// How many ticks a city waits before it starts a new attempt. These differ by more than a move
 // takes, so that rivals don't keep interrupting each other.
 table patience(city: City) -> Size {
   :strasbourg => 6
@@ -36,15 +42,15 @@ table patience(city: City) -> Size {
   :luxembourg => 14
 }
 
-// Repeats the current request, in case it was lost, or gives up on a silent sequencer.
+// Repeats the current request, in case it was lost, or gives up on a silent sequencer. It gives up
+// on a proposal too, since the only server that held its last entries may be gone.
 pub fn Mover.tick(edit self) -> Message? {
+  @waited += 1
+  is_overdue = @waited > patience(@ballot.city)
   match @phase {
-    :watching(silent_ticks) if silent_ticks < patience(@ballot.city) => {
-      @phase = :watching(silent_ticks + 1)
-      none
-    }
-    :watching(_) => @begin(@home)
+    :watching => if is_overdue { @begin(@home) } else { none }
     :sealing(_, _) => :seal(@ballot)
+    :proposing(link, _) if is_overdue => @begin(link.home)
     :proposing(link, _) => :propose(Proposal { ballot: @ballot, link })
     :done(link) => :linked(link)
   }
@@ -54,12 +60,12 @@ pub fn Mover.receive(edit self, message: Message) -> Message? {
   match message {
     :sealed(seat, ballot, report) if ballot == @ballot => return @count_report(seat, report)
     :accepted(seat, proposal) => return @count_vote(seat, proposal)
-    :heartbeat(_) if @phase is :watching(_) => @phase = :watching(0)
+    :heartbeat(_) if @phase is :watching => @enter(:watching)
     :outbid(_, rival) if @ballot.is_before(rival) and @phase is not :done(_) => {
       @ballot.round = rival.round
-      @phase = :watching(0)
+      @enter(:watching)
     }
-    :linked(link) => @phase = :done(link)
+    :linked(link) => @enter(:done(link))
     else => {}
   }
 
@@ -71,7 +77,7 @@ fn Mover.count_report(edit self, seat: Seat, report: Report) -> Message? {
   reports[seat] = report
   if not is_majority(reports.count(each => each is not none), @server_count) { return none }
   link = link_to_propose(reports, destination)
-  @phase = :proposing(link, List.filled(@server_count, false))
+  @enter(:proposing(link, List.filled(@server_count, false)))
   :propose(Proposal { ballot: @ballot, link })
 }
 
@@ -80,7 +86,7 @@ fn Mover.count_vote(edit self, seat: Seat, proposal: Proposal) -> Message? {
   if proposal != (Proposal { ballot: @ballot, link }) { return none }
   votes[seat] = true
   if not is_majority(votes.count(has_voted => has_voted), @server_count) { return none }
-  @phase = :done(proposal.link)
+  @enter(:done(proposal.link))
   :linked(proposal.link)
 }
 

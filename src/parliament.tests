@@ -97,3 +97,15 @@ test "a sequencer that hasn't heard of the move can't acknowledge anything new" 
   expect parliament.segments[0].sequencer?.acknowledged == 0
   expect parliament.offices.all(office => office.log.is_empty())
 }
+
+test "a lone mover starts again if the longest copy is lost before anyone has fetched it" {
+  var parliament = with_one_copy()
+  parliament.request_move(:brussels)
+  parliament.flush((packet, node) => node != :server(0) or packet.message is :seal(_))
+  for _ in 0..15 {
+    parliament.tick_city(:brussels)
+    parliament.flush((_, node) => node != :server(0))
+  }
+
+  expect parliament.chain == [Link { length: 0, home: :brussels }]
+}
