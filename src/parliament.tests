@@ -1,4 +1,6 @@
 // These tests play the network by hand, to stage races that chance seldom reaches.
+import random
+import ./audit { Audit }
 import ./samples { french }
 
 // Delivers packets in order until there are none, and loses those that `arrives` turns down.
@@ -108,4 +110,44 @@ test "a lone mover starts again if the longest copy is lost before anyone has fe
   }
 
   expect parliament.chain == [Link { length: 0, home: :brussels }]
+}
+
+// Takes one step of a hostile network. It mostly delivers a recent packet, but may pick any that
+// was ever sent, and may hand it to the wrong node.
+fn Parliament.meddle(edit self, edit rng: random.Rng) {
+  city = City.all[rng.below(3)]
+  segment = rng.between(max(@chain.size - 1, 0), @chain.size)
+  anyone = [Node.server(rng.below(@server_count)), :city(city), :sequencer][rng.below(3)]
+  match rng.below(200) {
+    0 => @crash(segment, anyone)
+    1 => @request_move(city)
+    2..=5 => @approve(city, french(rng.below(20)))
+    6..=8 => @tick_sequencer(segment)
+    9..=19 => @tick_city(city)
+    else => if @next_ticket > 0 {
+      reach = if rng.chance(0.1) { @next_ticket } else { min(@next_ticket, 2 * @server_count) }
+      ticket = @next_ticket - 1 - rng.below(reach)
+      for node in @in_flight[ticket].message.recipients(@server_count) {
+        if rng.chance(0.6) {
+          @deliver(ticket, if rng.chance(0.05) { anyone } else { node })
+        }
+      }
+    }
+  }
+}
+
+test "a hostile network breaks no rule" {
+  server_count = each(1..=5)
+  var links = 0, entries = 0
+  for seed in 0..40 {
+    var parliament = Parliament(server_count), rng = random.new(seed), audit = Audit()
+    for _ in 0..3000 { parliament.meddle(edit rng) }
+    for _, packet in parliament.in_flight { audit.observe(packet) }
+    audit.check(parliament)
+    links += parliament.chain.size
+    entries += parliament.offices[0].log.size
+  }
+
+  // The runs have to get somewhere, or they'd show nothing.
+  expect links >= 80 and entries >= 80
 }
