@@ -1,0 +1,191 @@
+// Runs a parliament on a simulated clock and network. The same settings always give the same run.
+import random
+import ./network { Network, Percent }
+import ./parliament { Packet, Parliament, Ticket }
+import ./protocol { City, Language, Link, Node, Translation }
+
+pub type ServerCount = Size where it >= 1
+
+pub data Settings {
+  seed: Int = 1,             // picks the run
+  translations: Size = 24,   // how many are approved
+  moves: Size = 2,           // how often two cities race to take the log
+  servers: ServerCount = 3,  // how many each segment has
+  loss: Percent = 5,         // the percentage of packets that are lost
+}
+
+// What's worth telling of a run.
+pub type Event = move_requested(City, segment: Size) | linked(segment: Size, Link)
+
+pub data Outcome {
+  parliament: Parliament,
+  events: List<(Duration, Event)>,
+  is_settled: Bool,  // If not, the run stalled on a sound network, which is a bug.
+}
+
+type Task =
+  | approve(Translation)
+  | race
+  | request_move(City)
+  | deliver(Ticket, segment: Size, Node)
+  | discard(Ticket)
+
+type Scheduled { at: Duration, task: Task }
+
+type Simulation {
+  parliament: Parliament,
+  network: Network,
+  rng: random.Rng,
+  calm_at: Duration,  // No trouble starts after this.
+  now: Duration = 0s,
+  agenda: Heap<Scheduled> = Heap(),
+  next_to_post: Ticket = 0,
+  sequencers: List<Size> = [0],  // The segments whose sequencers may still be running.
+  events: List<(Duration, Event)> = [],
+}
+
+const tick_period = 50ms
+const stall_limit = 1m
+
+// Runs until every office has read every translation. `watch` sees each packet as it's sent.
+pub fn run(settings: Settings, watch: fn(Duration, Packet)) -> Outcome {
+  var simulation = Simulation(settings), progress = 0, progress_at = 0s
+  while not simulation.is_settled()
+      and simulation.now < max(progress_at, simulation.calm_at) + stall_limit {
+    simulation.run_one_tick(watch)
+    entries_read = simulation.parliament.offices.sum(office => office.log.size)
+    if entries_read > progress { (progress, progress_at) = (entries_read, simulation.now) }
+  }
+
+  is_settled = simulation.is_settled()
+  Outcome { parliament: simulation.parliament, events: simulation.events, is_settled }
+}
+
+fn Simulation.new(settings: Settings) -> Simulation {
+  span = max(40ms * settings.translations, 500ms * settings.moves)
+  calm_at = span + 1s
+  var simulation = Simulation {
+    parliament: Parliament(settings.servers),
+    network: Network(random.stream(settings.seed, 0), settings.loss, lossy_until: calm_at),
+    rng: random.stream(settings.seed, 1),
+    calm_at,
+  }
+
+  for number in 0..settings.translations {
+    simulation.schedule(span / settings.translations * number, :approve(nth_translation(number)))
+  }
+
+  for _ in 0..settings.moves { simulation.schedule_within(span, :race) }
+  simulation
+}
+
+fn nth_translation(number: Size) -> Translation {
+  languages = Language.all
+  Translation {
+    document: number / languages.size + 1,
+    language: languages[number % languages.size],
+  }
+}
+
+fn is_sooner(a: Scheduled, b: Scheduled) -> Bool { a.at < b.at }
+
+fn Simulation.schedule(edit self, at: Duration, task: Task) {
+  @agenda.push(Scheduled { at, task }, is_sooner)
+}
+
+fn Simulation.schedule_within(edit self, span: Duration, task: Task) {
+  delay = Duration.from_ms(@rng.between(0, span.ms()))
+  @schedule(@now + delay, task)
+}
+
+fn Simulation.is_settled(self) -> Bool {
+  Parliament { chain, segments, offices, .. } = @parliament
+  @now >= @calm_at
+    and segments[chain.size].is_open()
+    and offices.all(office => office.pending.is_empty())
+    and offices.all(office => office.chain == chain and office.log == offices[0].log)
+}
+
+fn Simulation.run_one_tick(edit self, watch: fn(Duration, Packet)) {
+  @sequencers.retain(segment => @parliament.segments[segment].sequencer is not none)
+  for segment in @sequencers { @parliament.tick_sequencer(segment) }
+  for city in City.all { @parliament.tick_city(city) }
+  @post_new_packets(watch)
+
+  end = @now + tick_period
+  while @agenda.peek() is some(next) and next.at < end {
+    Scheduled { at, task } = @agenda.pop(is_sooner) else panic("the agenda isn't empty")
+    @now = at
+    @perform(task)
+    @post_new_packets(watch)
+  }
+
+  @now = end
+}
+
+fn Simulation.perform(edit self, task: Task) {
+  match task {
+    :approve(translation) => {
+      city = @any_city()
+      @parliament.approve(city, translation)
+    }
+    :race => @start_race()
+    :request_move(city) => @request_move(city)
+    :deliver(ticket, segment, node) => @deliver(ticket, segment, node)
+    :discard(ticket) => @parliament.discard(ticket)
+  }
+}
+
+fn Simulation.any_city(edit self) -> City { City.all[@rng.below(City.all.size)] }
+
+fn Simulation.note(edit self, event: Event) { @events.push((@now, event)) }
+
+fn Simulation.start_race(edit self) {
+  home = @parliament.segments[@parliament.chain.size].home
+  for city in City.all {
+    if city != home { @schedule_within(60ms, :request_move(city)) }
+  }
+}
+
+fn Simulation.request_move(edit self, city: City) {
+  @note(:move_requested(city, @parliament.offices[Int(city)].segment()))
+  @parliament.request_move(city)
+}
+
+fn Simulation.deliver(edit self, ticket: Ticket, segment: Size, node: Node) {
+  was_last = segment == @parliament.chain.size
+  @parliament.deliver(ticket, node)
+  if was_last and @parliament.chain.get(segment) is some(link) {
+    @note(:linked(segment, link))
+    @sequencers.push(segment + 1)
+  }
+}
+
+fn Simulation.post_new_packets(edit self, watch: fn(Duration, Packet)) {
+  while @parliament.in_flight.get(@next_to_post) is some(packet) {
+    watch(@now, packet)
+    recipients = packet.message.recipients(@parliament.server_count)
+    @post(@next_to_post, packet.segment, packet.sender, recipients)
+    @next_to_post += 1
+  }
+}
+
+fn Simulation.post(edit self, ticket: Ticket, segment: Size, sender: Node, recipients: [Node]) {
+  home = @parliament.segments[segment].home
+  var last_arrival = @now
+  for node in recipients {
+    for at in @network.arrivals(location(sender, home), location(node, home), @now) {
+      @schedule(at, :deliver(ticket, segment, node))
+      last_arrival = max(last_arrival, at)
+    }
+  }
+
+  @schedule(last_arrival + 1ms, :discard(ticket))
+}
+
+fn location(node: Node, home: City) -> City {
+  match node {
+    :server(_) | :sequencer => home
+    :city(city) => city
+  }
+}
