@@ -1,8 +1,9 @@
 // Runs a parliament on a simulated clock and network. The same settings always give the same run.
 import random
 import ./network { Network, Percent }
+import ./outages { Outages }
 import ./parliament { Packet, Parliament, Ticket }
-import ./protocol { City, Language, Link, Node, Translation }
+import ./protocol { City, Language, Link, Node, Seat, Translation }
 
 pub type ServerCount = Size where it >= 1
 
@@ -10,12 +11,21 @@ pub data Settings {
   seed: Int = 1,             // picks the run
   translations: Size = 24,   // how many are approved
   moves: Size = 2,           // how often two cities race to take the log
+  crashes: Size = 3,         // how often a sequencer, a server or a mover crashes
+  partitions: Size = 1,      // how often a city is cut off
   servers: ServerCount = 3,  // how many each segment has
   loss: Percent = 5,         // the percentage of packets that are lost
 }
 
 // What's worth telling of a run.
-pub type Event = move_requested(City, segment: Size) | linked(segment: Size, Link)
+pub type Event =
+  | move_requested(City, segment: Size)
+  | linked(segment: Size, Link)
+  | sequencer_crashed(segment: Size)
+  | server_crashed(segment: Size, Seat, downtime: Duration)
+  | server_destroyed(segment: Size, Seat)
+  | city_crashed(City, downtime: Duration)
+  | cut_off(City, downtime: Duration)
 
 pub data Outcome {
   parliament: Parliament,
@@ -27,6 +37,9 @@ type Task =
   | approve(Translation)
   | race
   | request_move(City)
+  | crash_something
+  | crash_city(City)
+  | cut_off_a_city
   | deliver(Ticket, segment: Size, Node)
   | discard(Ticket)
 
@@ -38,6 +51,7 @@ type Simulation {
   rng: random.Rng,
   calm_at: Duration,  // No trouble starts after this.
   now: Duration = 0s,
+  outages: Outages = Outages(),
   agenda: Heap<Scheduled> = Heap(),
   next_to_post: Ticket = 0,
   sequencers: List<Size> = [0],  // The segments whose sequencers may still be running.
@@ -62,7 +76,8 @@ pub fn run(settings: Settings, watch: fn(Duration, Packet)) -> Outcome {
 }
 
 fn Simulation.new(settings: Settings) -> Simulation {
-  span = max(40ms * settings.translations, 500ms * settings.moves)
+  incidents = settings.moves + settings.crashes + settings.partitions
+  span = max(40ms * settings.translations, 500ms * incidents)
   calm_at = span + 1s
   var simulation = Simulation {
     parliament: Parliament(settings.servers),
@@ -76,6 +91,8 @@ fn Simulation.new(settings: Settings) -> Simulation {
   }
 
   for _ in 0..settings.moves { simulation.schedule_within(span, :race) }
+  for _ in 0..settings.crashes { simulation.schedule_within(span, :crash_something) }
+  for _ in 0..settings.partitions { simulation.schedule_within(span, :cut_off_a_city) }
   simulation
 }
 
@@ -109,7 +126,10 @@ fn Simulation.is_settled(self) -> Bool {
 fn Simulation.run_one_tick(edit self, watch: fn(Duration, Packet)) {
   @sequencers.retain(segment => @parliament.segments[segment].sequencer is not none)
   for segment in @sequencers { @parliament.tick_sequencer(segment) }
-  for city in City.all { @parliament.tick_city(city) }
+  for city in City.all {
+    if @outages.is_up(:city(city), @now) { @parliament.tick_city(city) }
+  }
+
   @post_new_packets(watch)
 
   end = @now + tick_period
@@ -131,6 +151,9 @@ fn Simulation.perform(edit self, task: Task) {
     }
     :race => @start_race()
     :request_move(city) => @request_move(city)
+    :crash_something => @crash_something()
+    :crash_city(city) => @crash_city(city)
+    :cut_off_a_city => @cut_off_a_city()
     :deliver(ticket, segment, node) => @deliver(ticket, segment, node)
     :discard(ticket) => @parliament.discard(ticket)
   }
@@ -148,11 +171,75 @@ fn Simulation.start_race(edit self) {
 }
 
 fn Simulation.request_move(edit self, city: City) {
+  if not @outages.is_up(:city(city), @now) { return }
   @note(:move_requested(city, @parliament.offices[Int(city)].segment()))
   @parliament.request_move(city)
 }
 
+fn Simulation.any_downtime(edit self) -> Duration { 100ms * @rng.between(1, 9) }
+
+fn Simulation.crash_something(edit self) {
+  segment = @parliament.chain.size
+  match @rng.below(3) {
+    0 => @crash_sequencer(segment)
+    1 => @crash_a_server(segment)
+    else => {
+      // A mover only has something to lose in the middle of a move.
+      city = @any_city()
+      @request_move(city)
+      @schedule_within(50ms, :crash_city(city))
+    }
+  }
+}
+
+fn Simulation.crash_sequencer(edit self, segment: Size) {
+  if @parliament.segments[segment].sequencer is none { return }
+  @parliament.crash(segment, :sequencer)
+  @note(:sequencer_crashed(segment))
+}
+
+fn Simulation.crash_a_server(edit self, segment: Size) {
+  seat = @rng.below(@parliament.server_count)
+  if not @outages.is_up(:server(segment, seat), @now) { return }
+  @parliament.crash(segment, :server(seat))
+  if @rng.chance(0.5) and @outages.destroy_if_spare(segment, seat, @parliament.server_count) {
+    @note(:server_destroyed(segment, seat))
+  } else {
+    downtime = @any_downtime()
+    @outages.take_down(:server(segment, seat), until: @now + downtime)
+    @note(:server_crashed(segment, seat, downtime))
+  }
+}
+
+// The office keeps everything on disk, so it's the city's movers that lose their place.
+fn Simulation.crash_city(edit self, city: City) {
+  if not @outages.is_up(:city(city), @now) { return }
+  for segment in @parliament.offices[Int(city)].segment()..@parliament.segments.size {
+    @parliament.crash(segment, :city(city))
+  }
+
+  downtime = @any_downtime()
+  @outages.take_down(:city(city), until: @now + downtime)
+  @note(:city_crashed(city, downtime))
+}
+
+fn Simulation.cut_off_a_city(edit self) {
+  city = @any_city()
+  downtime = @any_downtime()
+  @network.cut_off(city, until: @now + downtime)
+  @note(:cut_off(city, downtime))
+}
+
+fn Simulation.is_up(self, segment: Size, node: Node) -> Bool {
+  match node {
+    :server(seat) => @outages.is_up(:server(segment, seat), @now)
+    :sequencer => @parliament.segments[segment].sequencer is not none
+    :city(city) => @outages.is_up(:city(city), @now)
+  }
+}
+
 fn Simulation.deliver(edit self, ticket: Ticket, segment: Size, node: Node) {
+  if not @is_up(segment, node) { return }
   was_last = segment == @parliament.chain.size
   @parliament.deliver(ticket, node)
   if was_last and @parliament.chain.get(segment) is some(link) {

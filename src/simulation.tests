@@ -11,14 +11,16 @@ fn audited(settings: Settings) -> Outcome {
   outcome
 }
 
+const quiet = Settings { moves: 0, crashes: 0, partitions: 0, loss: 0 }
+
 test "an undisturbed log stays in one segment" {
-  expect audited(Settings { seed: each(0..20), moves: 0, loss: 0 }).parliament.chain.is_empty()
+  expect audited(Settings { ..quiet, seed: each(0..20) }).parliament.chain.is_empty()
 }
 
 test "either rival can win a race" {
   var winners = Set<City>()
   for seed in 0..20 {
-    winners.add(audited(Settings { seed, moves: 1, loss: 0 }).parliament.chain[0].home)
+    winners.add(audited(Settings { ..quiet, seed, moves: 1 }).parliament.chain[0].home)
   }
 
   expect winners == Set.of([City.brussels, City.luxembourg])
@@ -28,11 +30,29 @@ test "every run keeps the rules and settles" {
   servers = each(1..=5)
   loss = each(0, 10, 40, 80, 100)
   for seed in 0..10 {
-    _ = audited(Settings { seed, translations: 60, moves: 4, servers, loss })
+    _ = audited(Settings {
+      seed,
+      translations: 60,
+      moves: 4,
+      crashes: 10,
+      partitions: 3,
+      servers,
+      loss,
+    })
   }
 }
 
 test "a seed repeats its run" {
   expect audited(Settings { seed: 7 }).events == audited(Settings { seed: 7 }).events
   expect audited(Settings { seed: 7 }).events != audited(Settings { seed: 8 }).events
+}
+
+test "the log recovers by itself from each crash of a sequencer" {
+  outcome = audited(Settings { ..quiet, seed: each(0..10), crashes: 30 })
+  crashed = outcome.events.filter_map(((_, event)) => {
+    if event is :sequencer_crashed(segment) { segment } else { none }
+  })
+
+  expect not crashed.is_empty()
+  expect crashed.all(segment => segment < outcome.parliament.chain.size)
 }

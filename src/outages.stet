@@ -1,0 +1,41 @@
+// Which of the simulated machines are down. A sequencer has no entry, since it never comes back.
+import ./protocol { City, Seat, is_majority }
+
+pub type Machine = server(segment: Size, Seat) | city(City)
+
+pub type Outages { down_until: Map<Machine, Duration> = Map(), destroyed: Set<Machine> = Set() }
+
+pub fn Outages.new() -> Outages { Outages {} }
+
+pub fn Outages.is_up(self, machine: Machine, now: Duration) -> Bool {
+  not @destroyed.has(machine) and not (@down_until.get(machine) is some(end) and now < end)
+}
+
+pub fn Outages.take_down(edit self, machine: Machine, until: Duration) {
+  edit end = @down_until.get_or_insert(machine, until)
+  end = max(end, until)
+}
+
+// Destroys a server and returns true, unless that would leave its segment without a majority.
+pub fn Outages.destroy_if_spare(edit self, segment: Size, seat: Seat, server_count: Size) -> Bool {
+  var survivors: Size = 0
+  for other in 0..server_count {
+    if other != seat and not @destroyed.has(:server(segment, other)) { survivors += 1 }
+  }
+
+  is_majority(survivors, server_count) and @destroyed.add(:server(segment, seat))
+}
+
+test "a machine comes back when its outage ends" {
+  var outages = Outages()
+  outages.take_down(:server(0, 1), until: 2s)
+  expect not outages.is_up(:server(0, 1), 1s)
+  expect outages.is_up(:server(1, 1), 1s) and outages.is_up(:server(0, 1), 2s)
+}
+
+test "only a minority of a segment's servers is ever destroyed" {
+  var outages = Outages()
+  expect outages.destroy_if_spare(0, 1, server_count: 4)
+  expect not outages.destroy_if_spare(0, 2, server_count: 4)
+  expect not outages.is_up(:server(0, 1), 24h) and outages.is_up(:server(0, 2), 0s)
+}
