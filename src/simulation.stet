@@ -1,4 +1,5 @@
 // Runs a parliament on a simulated clock and network. The same settings always give the same run.
+import cli
 import random
 import ./network { Network, Percent }
 import ./outages { Outages }
@@ -16,6 +17,8 @@ pub data Settings {
   servers: ServerCount = 3,  // how many each segment has
   loss: Percent = 5,         // the percentage of packets that are lost
 }
+
+Settings is cli.Cli
 
 // What's worth telling of a run.
 pub type Event =

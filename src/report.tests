@@ -1,0 +1,26 @@
+import ./parliament { Parliament }
+import ./protocol { Link }
+import ./samples { run_at }
+
+test "positions run on across segments, even an empty one" {
+  var reader = Office(:brussels)
+  _ = reader.receive(0, :acknowledged(run_at(0, [7, 8])))
+  _ = reader.receive(0, :linked(Link { length: 2, home: :brussels }))
+  _ = reader.receive(1, :linked(Link { length: 0, home: :luxembourg }))
+  _ = reader.receive(2, :acknowledged(run_at(0, [9])))
+  expect chain_lines(reader) == [
+    "segment 0  Strasbourg  sealed  positions 0-1",
+    "segment 1  Brussels    sealed  empty",
+    "segment 2  Luxembourg  open    position 2",
+  ]
+  expect entry_lines(reader) == [
+    "0  segment 0  Strasbourg  document 7 in French",
+    "1  segment 0  Strasbourg  document 8 in French",
+    "2  segment 2  Luxembourg  document 9 in French",
+  ]
+}
+
+test "a stalled run says so" {
+  outcome = Outcome { parliament: Parliament(3), events: [], is_settled: false }
+  expect describe(outcome).contains("The run stalled. Strasbourg has read 0 entries in 1 segment.")
+}
