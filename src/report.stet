@@ -31,6 +31,7 @@ fn section(title: Str, lines: [Text]) -> Text {
 fn describe_event(event: Event) -> Text {
   match event {
     :move_requested(city, segment) => "{city.title} bids to follow segment {segment}"
+    :timed_out(city, segment) => "{city.title} times out, and tries to recover segment {segment}"
     :linked(segment, link) =>
       "segment {segment} ends with {entries(link.length)}, and the next is in {link.home.title}"
     :sequencer_crashed(segment) => "the sequencer of segment {segment} crashes"

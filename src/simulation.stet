@@ -23,6 +23,7 @@ Settings is cli.Cli
 // What's worth telling of a run.
 pub type Event =
   | move_requested(City, segment: Size)
+  | timed_out(City, segment: Size)  // The city tired of waiting, and began a move by itself.
   | linked(segment: Size, Link)
   | sequencer_crashed(segment: Size)
   | server_crashed(segment: Size, Seat, downtime: Duration)
@@ -129,10 +130,7 @@ fn Simulation.is_settled(self) -> Bool {
 fn Simulation.run_one_tick(edit self, watch: fn(Duration, Packet)) {
   @sequencers.retain(segment => @parliament.segments[segment].sequencer is not none)
   for segment in @sequencers { @parliament.tick_sequencer(segment) }
-  for city in City.all {
-    if @outages.is_up(:city(city), @now) { @parliament.tick_city(city) }
-  }
-
+  for city in City.all { @tick_city(city) }
   @post_new_packets(watch)
 
   end = @now + tick_period
@@ -144,6 +142,18 @@ fn Simulation.run_one_tick(edit self, watch: fn(Duration, Packet)) {
   }
 
   @now = end
+}
+
+fn Simulation.tick_city(edit self, city: City) {
+  if not @outages.is_up(:city(city), @now) { return }
+  segment = @parliament.offices[Int(city)].segment()
+  round = @round_of(segment, city)
+  @parliament.tick_city(city)
+  if @round_of(segment, city) > round { @note(:timed_out(city, segment)) }
+}
+
+fn Simulation.round_of(self, segment: Size, city: City) -> Size {
+  @parliament.segments[segment].movers[Int(city)].ballot.round
 }
 
 fn Simulation.perform(edit self, task: Task) {

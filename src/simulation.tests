@@ -56,3 +56,13 @@ test "the log recovers by itself from each crash of a sequencer" {
   expect not crashed.is_empty()
   expect crashed.all(segment => segment < outcome.parliament.chain.size)
 }
+
+test "whoever brought a link about is told before it" {
+  events = audited(Settings { seed: each(0..10), crashes: 30 }).events.map(timed => timed.1)
+  for index, event in events {
+    :linked(segment, _) = event else continue
+    expect events[..index].any(earlier => {
+      earlier is :move_requested(_, tried) | :timed_out(_, tried) and tried == segment
+    })
+  }
+}
