@@ -62,6 +62,12 @@ pub fn Run.of(entries: [Translation], from: Size, to: Size) -> Run {
   Run { offset: from, entries: copy entries[from..to] }
 }
 
+pub spec fn Run.end(self) -> Int { @offset + @entries.size }
+
+pub spec fn Run.is_part_of(self, entries: [Translation]) -> Bool {
+  @end() <= entries.size and entries[@offset..@end()] == @entries
+}
+
 pub fn is_majority(count: Size, server_count: Size) -> Bool { 2 * count > server_count }
 
 pub fn Ballot.is_before(self, other: Ballot) -> Bool {
