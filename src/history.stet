@@ -1,7 +1,7 @@
 // The protocol as the proofs see it: all that has ever been sent about one segment, and what may be
 // sent next. None of this runs. Each node is proved to send only what `allows` permits, and
 // `stays_lawful` shows that this is enough.
-import ./protocol { Ballot, Link, Message, Proposal, Report, Run, Translation }
+import ./protocol { Ballot, Link, Message, Node, Proposal, Report, Run, Translation }
 
 part proofs/history
 
@@ -183,4 +183,16 @@ pub spec fn History.leads_to(self, later: History) -> Bool {
     and @order.is_prefix_of(later.order)
     and @settled <= later.settled
     and (@link is none or (later.link == @link and later.settled == @settled))
+}
+
+// No node speaks for another, and only an office submits translations.
+pub spec fn may_send(node: Node, output: Message?) -> Bool {
+  message = output else return true
+  match message {
+    :stored(seat, _) | :sealed(seat, _, _) | :accepted(seat, _) => node == :server(seat)
+    :store(_) => node == :sequencer
+    :propose(proposal) => node == :city(proposal.ballot.city)
+    :submit(_) => false
+    else => true
+  }
 }

@@ -1,4 +1,5 @@
 // The rules of a server, which keeps a copy of one segment and votes on the link that closes it.
+import ./history { History, is_as_late, may_send }
 import ./protocol { Ballot, City, Link, Message, Proposal, Report, Run, Seat, Translation }
 
 pub type Server {
@@ -23,6 +24,13 @@ pub fn Server.crash(edit self) {
 }
 
 pub fn Server.receive(edit self, message: Message) -> Message? {
+  claim @seat == old @seat and may_send(:server(@seat), result)
+  claim every past: History {
+    if past.is_lawful() and (old self).fits(past) and past.has(message) {
+      past.allows(result) and @fits(past.after(result))
+    }
+  }
+
   match message {
     :store(_) | :heartbeat(_) if @is_sealed() => :refused
     :store(run) | :fetched(_, run) => @store(run)
@@ -94,4 +102,28 @@ fn Server.later_promise(self, ballot: Ballot) -> Ballot? {
 fn Server.adopt(edit self, link: Link) -> Message? {
   @link = link
   if @entries.size < link.length { @catch_up() } else { none }
+}
+
+// What the server believes is true of the history, and it remembers all that it has said.
+pub spec fn Server.fits(self, past: History) -> Bool {
+  @entries.is_prefix_of(past.order)
+    and @acknowledged <= past.settled
+    and (@link is none or @link == past.link)
+    and (if @waiting is some(proposal) { past.has(:propose(proposal)) })
+    and (if @vote is some(vote) { past.has(:propose(vote)) and @has_promised(vote.ballot) })
+    and every message: Message { not past.has(message) or @stands_by(message) }
+}
+
+pub spec fn Server.stands_by(self, message: Message) -> Bool {
+  match message {
+    :stored(seat, count) if seat == @seat => count <= @entries.size
+    :sealed(seat, ballot, _) if seat == @seat => @has_promised(ballot)
+    :accepted(seat, proposal) if seat == @seat =>
+      is_as_late(@vote, proposal) and proposal.link.length <= @entries.size
+    else => true
+  }
+}
+
+spec fn Server.has_promised(self, ballot: Ballot) -> Bool {
+  @promised is some(promised) and not promised.is_before(ballot)
 }
