@@ -1,5 +1,6 @@
 // The rules of a sequencer, which puts one segment's translations in order. It has no disk, and
 // once it stops it never runs again: the log has to go on in a new segment.
+import ./history { History, may_send }
 import ./protocol { Message, Run, Seat, Translation, is_majority }
 
 pub type Sequencer {
@@ -16,6 +17,13 @@ pub fn Sequencer.new(server_count: Size) -> Sequencer {
 pub fn Sequencer.heartbeat(self) -> Message { :heartbeat(@acknowledged) }
 
 pub fn Sequencer.receive(edit self, message: Message) -> Message? {
+  claim may_send(:sequencer, result)
+  claim every past: History {
+    if past.is_lawful() and (old self).fits(past) and past.has(message) {
+      past.allows(result) and @fits(past.after(result))
+    }
+  }
+
   match message {
     :submit(translation) => @append(translation)
     :stored(seat, count) => @confirm(seat, count)
@@ -43,7 +51,21 @@ fn Sequencer.confirm(edit self, seat: Seat, count: Size) -> Message? {
 }
 
 fn held_by_majority(stored: [Size], at_least: Size) -> Size {
+  claim result >= at_least
+  claim result == at_least or 2 * stored.count(count => count >= result) > stored.size
+
   var held = at_least
   while is_majority(stored.count(count => count > held), stored.size) { held += 1 }
   held
+}
+
+// What the sequencer believes is true of the history.
+pub spec fn Sequencer.fits(self, past: History) -> Bool {
+  @entries == past.order
+    and @acknowledged <= past.settled
+    and (every entry in @entries { @seen.has(entry) })
+    and @stored.size == past.server_count
+    and every seat in 0..@stored.size {
+      @stored[seat] == 0 or past.has(:stored(seat, @stored[seat]))
+    }
 }
