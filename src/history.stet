@@ -45,11 +45,14 @@ pub spec fn History.is_stored(self, count: Int) -> Bool {
   count == 0 or any stored: List<Size> { @shows_stored(stored, count) }
 }
 
+pub spec fn History.has_votes(self, votes: [Bool], proposal: Proposal) -> Bool {
+  votes.size == @server_count
+    and every seat in 0..votes.size { not votes[seat] or @has(:accepted(seat, proposal)) }
+}
+
 // A majority of servers accepted the proposal.
 pub spec fn History.shows_chosen(self, votes: [Bool], proposal: Proposal) -> Bool {
-  votes.size == @server_count
-    and 2 * votes.count(has_voted => has_voted) > @server_count
-    and every seat in 0..votes.size { not votes[seat] or @has(:accepted(seat, proposal)) }
+  @has_votes(votes, proposal) and 2 * votes.count(has_voted => has_voted) > @server_count
 }
 
 pub spec fn History.is_chosen(self, proposal: Proposal) -> Bool {
@@ -63,9 +66,15 @@ pub spec fn History.is_final(self, link: Link) -> Bool {
 // Either the link is an old one and no reported vote is later, or it's new and covers the copy.
 pub spec fn permits(report: Report, link: Link, carried: Proposal?) -> Bool {
   if carried is some(latest) {
-    if report.vote is some(vote) { not latest.ballot.is_before(vote.ballot) } else { true }
+    if report.vote is some(vote) { not latest.ballot.is_before(vote.ballot) }
   } else {
     report.vote is none and report.count <= link.length
+  }
+}
+
+pub spec fn History.has_reports(self, reports: [Report?], ballot: Ballot) -> Bool {
+  reports.size == @server_count and every seat in 0..reports.size {
+    if reports[seat] is some(report) { @has(:sealed(seat, ballot, report)) }
   }
 }
 
@@ -76,19 +85,15 @@ pub spec fn History.shows_safe(
   carried: Proposal?,
   proposal: Proposal,
 ) -> Bool {
-  reports.size == @server_count
+  @has_reports(reports, proposal.ballot)
     and 2 * reports.count(report => report is not none) > @server_count
-    and (every seat in 0..reports.size {
-      if reports[seat] is some(report) {
-        @has(:sealed(seat, proposal.ballot, report)) and permits(report, proposal.link, carried)
-      }
+    and (every report in reports {
+      if report is some(given) { permits(given, proposal.link, carried) }
     })
     and if carried is some(earlier) {
       @has(:propose(earlier))
         and earlier.link == proposal.link
         and earlier.ballot.is_before(proposal.ballot)
-    } else {
-      true
     }
 }
 

@@ -1,5 +1,6 @@
 // The rules of a mover, which closes a segment on behalf of one city. Moving and recovering are the
 // same job: one round of Paxos among the segment's servers, whose first phase is also the seal.
+import ./history { History, is_as_late, may_send }
 import ./protocol { Ballot, City, Link, Message, Proposal, Report, Seat, is_majority }
 
 pub type Phase =
@@ -28,6 +29,13 @@ fn Mover.enter(edit self, take phase: Phase) {
 }
 
 pub fn Mover.begin(edit self, destination: City) -> Message {
+  claim @ballot.city == old @ballot.city and may_send(:city(@ballot.city), result)
+  claim every past: History {
+    if past.is_lawful() and (old self).fits(past) {
+      past.allows(result) and @fits(past.after(result))
+    }
+  }
+
   if @phase is :done(link) { return :linked(link) }
   @ballot.round += 1
   @enter(:sealing(destination, List<Report?>.filled(@server_count, none)))
@@ -45,6 +53,13 @@ table patience(city: City) -> Size {
 // Repeats the current request, in case it was lost, or gives up on a silent sequencer. It gives up
 // on a proposal too, since the only server that held its last entries may be gone.
 pub fn Mover.tick(edit self) -> Message? {
+  claim @ballot.city == old @ballot.city and may_send(:city(@ballot.city), result)
+  claim every past: History {
+    if past.is_lawful() and (old self).fits(past) {
+      past.allows(result) and @fits(past.after(result))
+    }
+  }
+
   @waited += 1
   is_overdue = @waited > patience(@ballot.city)
   match @phase {
@@ -57,6 +72,13 @@ pub fn Mover.tick(edit self) -> Message? {
 }
 
 pub fn Mover.receive(edit self, message: Message) -> Message? {
+  claim @ballot.city == old @ballot.city and may_send(:city(@ballot.city), result)
+  claim every past: History {
+    if past.is_lawful() and (old self).fits(past) and past.has(message) {
+      past.allows(result) and @fits(past.after(result))
+    }
+  }
+
   match message {
     :sealed(seat, ballot, report) if ballot == @ballot => return @count_report(seat, report)
     :accepted(seat, proposal) => return @count_vote(seat, proposal)
@@ -97,6 +119,11 @@ fn link_to_propose(reports: [Report?], destination: City) -> Link {
 }
 
 fn latest_vote(reports: [Report?]) -> Proposal? {
+  claim result is none or any report in reports { report?.vote == result }
+  claim every report in reports {
+    if report?.vote is some(vote) { is_as_late(result, vote) }
+  }
+
   var latest: Proposal? = none
   for report in reports {
     vote = report?.vote else continue
@@ -108,10 +135,36 @@ fn latest_vote(reports: [Report?]) -> Proposal? {
 }
 
 fn longest_copy(reports: [Report?]) -> Size {
+  claim every report in reports {
+    if report is some(given) { given.count <= result }
+  }
+
   var longest: Size = 0
   for report in reports {
     if report is some(given) { longest = max(longest, given.count) }
   }
 
   longest
+}
+
+// What the mover believes is true of the history, and it won't use a ballot for a second link.
+pub spec fn Mover.fits(self, past: History) -> Bool {
+  @server_count == past.server_count
+    and (every proposal: Proposal {
+      not (@may_yet_use(proposal.ballot) and past.has(:propose(proposal)))
+    })
+    and match @phase {
+      :watching => true
+      :sealing(_, reports) => past.has_reports(reports, @ballot)
+      :proposing(link, votes) => {
+        proposal = Proposal { ballot: @ballot, link }
+        past.has(:propose(proposal)) and past.has_votes(votes, proposal)
+      }
+      :done(link) => past.link == link
+    }
+}
+
+spec fn Mover.may_yet_use(self, ballot: Ballot) -> Bool {
+  ballot.city == @ballot.city
+    and (ballot.round > @ballot.round or (ballot == @ballot and @phase is :sealing(_, _)))
 }
