@@ -19,6 +19,13 @@ pub type Parliament {
   pub readonly in_flight: Map<Ticket, Packet> = Map(),
   pub readonly next_ticket: Ticket = 0,
 }
+  claim @segments.size == @chain.size + 1
+  claim every number, segment in @segments { segment.past.link == @chain.get(number) }
+  claim every _, packet in @in_flight { was_sent(packet, @segments) }
+
+spec fn was_sent(packet: Packet, segments: [Segment]) -> Bool {
+  packet.segment < segments.size and segments[packet.segment].past.has(packet.message)
+}
 
 pub fn Parliament.new(server_count: Size) -> Parliament {
   Parliament {
@@ -61,6 +68,10 @@ pub fn Parliament.deliver(edit self, ticket: Ticket, node: Node) {
 pub fn Parliament.discard(edit self, ticket: Ticket) { _ = @in_flight.swap_remove(ticket) }
 
 fn Parliament.step(edit self, segment: Size, sender: Node, step: Step) {
+  proved require if step is :receive(_, received) {
+    segment < @segments.size and @segments[segment].past.has(received)
+  }
+
   message = @segments[segment].step(step) else return
 
   // The next segment's machines start, blank, when a link is first announced.
@@ -75,11 +86,14 @@ fn Parliament.step(edit self, segment: Size, sender: Node, step: Step) {
 fn Parliament.send_requests(edit self, city: City) {
   segment = @offices[Int(city)].segment()
   for message in @offices[Int(city)].requests() {
+    @segments[segment].record_request(message)
     @send(Packet { segment, sender: :city(city), message })
   }
 }
 
 fn Parliament.send(edit self, take packet: Packet) {
+  proved require was_sent(packet, @segments)
+
   @in_flight[@next_ticket] = packet
   @next_ticket += 1
 }

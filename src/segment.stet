@@ -1,16 +1,24 @@
 // The nodes that take part in one segment. They share nothing: each step gives one node one event,
 // and returns the message that it sends.
+import ./history { History, may_send, stays_lawful }
 import ./mover { Mover }
-import ./protocol { City, Message, Node }
+import ./protocol { City, Message, Node, Proposal }
 import ./sequencer { Sequencer }
 import ./server { Server }
+
+part proofs/segment
 
 pub type Segment {
   pub readonly home: City,
   pub readonly servers: List<Server>,
   pub readonly sequencer: Sequencer?,  // This is none once it has stopped.
   pub readonly movers: List<Mover>,    // There's one for each city.
+  pub readonly past: ProofOnly<History>,
 }
+  claim @past.is_lawful() and @past.server_count == @servers.size
+  claim every seat, server in @servers { server.seat == seat and server.fits(@past) }
+  claim if @sequencer is some(running) { running.fits(@past) }
+  claim every city, mover in @movers { Int(mover.ballot.city) == city and mover.fits(@past) }
 
 pub type Step =
   | receive(Node, Message)
@@ -19,11 +27,14 @@ pub type Step =
   | begin_move(mover: City, destination: City)
 
 pub fn Segment.new(home: City, server_count: Size) -> Segment {
+  claim identical(result.past, History.blank(server_count))
+
   Segment {
     home,
     servers: List.filled_by(server_count, seat => Server(seat)),
     sequencer: Sequencer(server_count),
     movers: City.all.map(city => Mover(city, home, server_count)),
+    past: proof_only(History.blank(server_count)),
   }
 }
 
@@ -32,20 +43,55 @@ pub fn Segment.is_open(self) -> Bool {
 }
 
 pub fn Segment.step(edit self, step: Step) -> Message? {
+  // The network invents nothing.
+  proved require if step is :receive(_, message) { @past.has(message) }
+  claim identical(@past, (old @past).after(result)) and (old @past).leads_to(@past)
+  claim result is not some(:submit(_))
+
+  spec before = self
+  var output: Message? = none
   match step {
-    :receive(:server(seat), message) => return @servers[seat].receive(message)
+    :receive(:server(seat), message) => output = @servers[seat].receive(message)
     :tick(:server(_)) => {}
     :crash(:server(seat)) => @servers[seat].crash()
     :receive(:sequencer, :refused) | :crash(:sequencer) => @sequencer = none
     :receive(:sequencer, message) => {
-      if edit @sequencer is some(running) { return running.receive(message) }
+      if edit @sequencer is some(running) { output = running.receive(message) }
     }
-    :tick(:sequencer) => return @sequencer?.heartbeat()
-    :receive(:city(city), message) => return @movers[Int(city)].receive(message)
-    :tick(:city(city)) => return @movers[Int(city)].tick()
+    :tick(:sequencer) => output = @sequencer?.heartbeat()
+    :receive(:city(city), message) => output = @movers[Int(city)].receive(message)
+    :tick(:city(city)) => output = @movers[Int(city)].tick()
     :crash(:city(city)) => @movers[Int(city)].crash()
-    :begin_move(city, destination) => return @movers[Int(city)].begin(destination)
+    :begin_move(city, destination) => output = @movers[Int(city)].begin(destination)
   }
 
-  none
+  proof stays_lawful(@past, output)
+  proof others_still_fit(before, step.node(), output)
+  @past = proof_only(@past.after(output))
+  output
+}
+
+// Adds an office's request to the history that the proofs read.
+pub fn Segment.record_request(edit self, request: Message) {
+  proved require request is :read(_, _) | :submit(_)
+  claim identical(@past, (old @past).after(request))
+
+  proof stays_lawful(@past, request)
+  @past = proof_only(@past.after(request))
+}
+
+// Whichever minority of the servers is lost, one that's left holds every permanent entry.
+pub proof fn majority_holds_permanent_entries(segment: Segment) {
+  require segment.past.settled > 0
+
+  spec permanent = segment.past.order[..segment.past.settled]
+  claim 2 * segment.servers.count(server => permanent.is_prefix_of(server.entries))
+    > segment.servers.size
+
+  majority_is_long_enough(segment)
+  count_same(
+    segment.servers,
+    server => server.entries.size >= segment.past.settled,
+    server => permanent.is_prefix_of(server.entries),
+  )
 }

@@ -1,0 +1,61 @@
+part of segment
+
+spec fn Step.node(self) -> Node {
+  match self {
+    :receive(node, _) | :tick(node) | :crash(node) => node
+    :begin_move(city, _) => :city(city)
+  }
+}
+
+// What one node sends can't make another node wrong.
+proof fn others_still_fit(segment: Segment, sender: Node, output: Message?) {
+  require may_send(sender, output), segment.past.leads_to(segment.past.after(output))
+
+  spec next = segment.past.after(output)
+  claim every server in segment.servers { sender == :server(server.seat) or server.fits(next) }
+  claim if segment.sequencer is some(running) { sender == :sequencer or running.fits(next) }
+  claim every mover in segment.movers { sender == :city(mover.ballot.city) or mover.fits(next) }
+}
+
+proof fn count_at_most<A: Exact, B: Exact>(xs: [A], f: fn(A) -> Bool, ys: [B], g: fn(B) -> Bool) {
+  require xs.size == ys.size, every i in 0..xs.size { not f(xs[i]) or g(ys[i]) }
+  claim xs.count(f) <= ys.count(g)
+  decreases xs.size
+
+  last = xs.size - 1
+  if last >= 0 { count_at_most(xs[..last], f, ys[..last], g) }
+}
+
+// The servers that voted for the link, or else those that confirmed the entries, still have them.
+proof fn majority_is_long_enough(segment: Segment) {
+  require segment.past.settled > 0
+
+  spec past = segment.past
+  spec servers = segment.servers
+  spec goal = 2 * servers.count(server => server.entries.size >= past.settled) > servers.size
+  claim goal
+
+  prove every proposal: Proposal {
+    every votes: List<Bool> {
+      if past.link == proposal.link and past.shows_chosen(votes, proposal) { goal }
+    }
+  } by {
+    count_at_most(
+      votes,
+      has_voted => has_voted,
+      servers,
+      server => server.entries.size >= past.settled,
+    )
+  }
+
+  prove every stored: List<Size> {
+    if past.shows_stored(stored, past.settled) { goal }
+  } by {
+    count_at_most(
+      stored,
+      held => held >= past.settled,
+      servers,
+      server => server.entries.size >= past.settled,
+    )
+  }
+}
