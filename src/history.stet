@@ -19,6 +19,10 @@ pub spec fn History.blank(server_count: Int) -> History {
 
 pub spec fn History.has(self, message: Message) -> Bool { @sent.has(message) }
 
+pub spec fn History.permanent(self) -> [Translation] {
+  if 0 <= @settled <= @order.size { @order[..@settled] } else { [] }
+}
+
 pub spec fn History.after(self, output: Message?) -> History {
   message = output else return self
   sent = @sent.with_key(message)

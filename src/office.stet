@@ -10,6 +10,8 @@ pub type Office {
   pub readonly logged: Set<Translation> = Set(),
   pub readonly pending: Deque<Translation> = Deque(),
 }
+  claim @start <= @log.size
+  claim every entry in @log { @logged.has(entry) }
 
 pub fn Office.new(city: City) -> Office { Office { city } }
 
@@ -24,6 +26,10 @@ pub fn Office.approve(edit self, translation: Translation) {
 // acknowledgment never came can safely be sent to a new segment, since the office gets there only
 // by reading all of the earlier ones.
 pub fn Office.requests(self) -> List<Message> {
+  claim every request in result {
+    request is :read(_, _) or (request is :submit(translation) and not @log.has(translation))
+  }
+
   var requests: List<Message> = [:read(@city, @log.size - @start)]
   if @pending.first() is some(next) and not @logged.has(next) { requests.push(:submit(next)) }
   requests

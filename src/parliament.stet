@@ -1,7 +1,8 @@
 // Every node, and the messages in flight between them. There's no clock or chance here: the caller
 // plays the network, and may deliver any message to any node, late, repeatedly or never.
+import ./history { is_distinct }
 import ./office { Office }
-import ./protocol { City, Link, Message, Node, Translation }
+import ./protocol { City, Link, Message, Node, Run, Translation }
 import ./segment { Segment, Step }
 
 pub const first_home = City.strasbourg
@@ -18,10 +19,56 @@ pub type Parliament {
   pub readonly offices: List<Office>,   // There's one for each city.
   pub readonly in_flight: Map<Ticket, Packet> = Map(),
   pub readonly next_ticket: Ticket = 0,
+  pub readonly log: ProofOnly<List<Translation>> = proof_only([]),  // The one true sequence.
 }
-  claim @segments.size == @chain.size + 1
-  claim every number, segment in @segments { segment.past.link == @chain.get(number) }
+  // An entry keeps its position for good, and a link is never replaced.
+  claim every method {
+    (old @log).is_prefix_of(@log) and (old @chain).is_prefix_of(@chain)
+  }
+  // No translation has two positions.
+  claim is_distinct(@log)
+  // The segments follow the chain, with no gaps or overlaps.
+  claim @segments.size == @chain.size + 1 and @segments[0].start == 0
+  claim every number, link in @chain {
+    @segments[number + 1].start == @segments[number].start + link.length
+      and @segments[number + 1].home == link.home
+  }
+  // What's acknowledged is in the log at that position, and not beyond its segment's recorded end.
+  claim every number, segment in @segments {
+    every run: Run {
+      if segment.past.has(:acknowledged(run)) {
+        appears_in(@log, run.entries, segment.start + run.offset)
+          and if @chain.get(number) is some(link) { run.end() <= link.length }
+      }
+    }
+  }
+  // Whoever announces a link announces the same one.
+  claim every number, segment in @segments {
+    every link: Link {
+      if segment.past.has(:linked(link)) { @chain.get(number) == link }
+    }
+  }
+  // Every office has read the start of the same log, along the same chain.
+  claim every office in @offices {
+    office.log.is_prefix_of(@log) and office.chain.is_prefix_of(@chain)
+  }
+  // The rest tie the log, the offices and the packets to each segment's history.
+  claim every number, segment in @segments {
+    segment.past.link == @chain.get(number) and is_in_place(segment, @log)
+  }
+  claim @log.size == @segments[@chain.size].start + @segments[@chain.size].past.settled
+  claim every office in @offices { office.start == @segments[office.chain.size].start }
   claim every _, packet in @in_flight { was_sent(packet, @segments) }
+
+spec fn appears_in(log: [Translation], entries: [Translation], position: Int) -> Bool {
+  0 <= position <= log.size - entries.size and log[position..position + entries.size] == entries
+}
+
+// The segment's permanent entries are in the log, and nothing from before it was submitted to it.
+spec fn is_in_place(segment: Segment, log: [Translation]) -> Bool {
+  appears_in(log, segment.past.permanent(), segment.start)
+    and every position in 0..segment.start { not segment.past.has(:submit(log[position])) }
+}
 
 spec fn was_sent(packet: Packet, segments: [Segment]) -> Bool {
   packet.segment < segments.size and segments[packet.segment].past.has(packet.message)
@@ -30,7 +77,7 @@ spec fn was_sent(packet: Packet, segments: [Segment]) -> Bool {
 pub fn Parliament.new(server_count: Size) -> Parliament {
   Parliament {
     server_count,
-    segments: [Segment(first_home, server_count)],
+    segments: [Segment(first_home, 0, server_count)],
     offices: City.all.map(city => Office(city)),
   }
 }
@@ -73,11 +120,14 @@ fn Parliament.step(edit self, segment: Size, sender: Node, step: Step) {
   }
 
   message = @segments[segment].step(step) else return
+  if segment == @chain.size {
+    @log = proof_only(@log[..@segments[segment].start] + @segments[segment].past.permanent())
+  }
 
   // The next segment's machines start, blank, when a link is first announced.
   if message is :linked(link) and segment == @chain.size {
     @chain.push(link)
-    @segments.push(Segment(link.home, @server_count))
+    @segments.push(Segment(link.home, @segments[segment].start + link.length, @server_count))
   }
 
   @send(Packet { segment, sender, message })

@@ -10,6 +10,7 @@ part proofs/segment
 
 pub type Segment {
   pub readonly home: City,
+  pub readonly start: Size,  // The position of its first entry in the whole log.
   pub readonly servers: List<Server>,
   pub readonly sequencer: Sequencer?,  // This is none once it has stopped.
   pub readonly movers: List<Mover>,    // There's one for each city.
@@ -26,11 +27,13 @@ pub type Step =
   | crash(Node)
   | begin_move(mover: City, destination: City)
 
-pub fn Segment.new(home: City, server_count: Size) -> Segment {
+pub fn Segment.new(home: City, start: Size, server_count: Size) -> Segment {
   claim identical(result.past, History.blank(server_count))
+  claim result.home == home and result.start == start
 
   Segment {
     home,
+    start,
     servers: List.filled_by(server_count, seat => Server(seat)),
     sequencer: Sequencer(server_count),
     movers: City.all.map(city => Mover(city, home, server_count)),
@@ -84,7 +87,7 @@ pub fn Segment.record_request(edit self, request: Message) {
 pub proof fn majority_holds_permanent_entries(segment: Segment) {
   require segment.past.settled > 0
 
-  spec permanent = segment.past.order[..segment.past.settled]
+  spec permanent = segment.past.permanent()
   claim 2 * segment.servers.count(server => permanent.is_prefix_of(server.entries))
     > segment.servers.size
 
