@@ -79,7 +79,6 @@ pub fn Segment.record_request(edit self, request: Message) {
   proved require request is :read(_, _) | :submit(_)
   claim identical(@past, (old @past).after(request))
 
-  proof stays_lawful(@past, request)
   @past = proof_only(@past.after(request))
 }
 
@@ -92,9 +91,4 @@ pub proof fn majority_holds_permanent_entries(segment: Segment) {
     > segment.servers.size
 
   majority_is_long_enough(segment)
-  count_same(
-    segment.servers,
-    server => server.entries.size >= segment.past.settled,
-    server => permanent.is_prefix_of(server.entries),
-  )
 }

@@ -14,20 +14,8 @@ pub proof fn stays_lawful(past: History, output: Message?) {
       }
     }
 
-    prove every other: Message {
-      if past.has(other) { next.vouches_for(other) }
-    } by {
-      still_vouches(past, next, other)
-    }
-
     prove next.is_consistent()
-    prove next.is_valid_order(next.order)
-    if next.link is some(link) {
-      final_link_fits(past, link)
-      still_final(past, next, link)
-    } else {
-      still_stored(past, next, next.settled)
-    }
+    if next.link is some(link) { still_final(past, next, link) }
   }
 }
 
@@ -65,24 +53,13 @@ proof fn later_proposals_agree(past: History, votes: [Bool], chosen: Proposal, l
   claim later.link == chosen.link
   decreases (later.ballot.round, Int(later.ballot.city))
 
-  chosen_was_proposed(past, chosen)
-  if later.ballot == chosen.ballot {
-    prove not contradicts(:propose(later), :propose(chosen))
-  } else {
-    prove past.vouches_for(:propose(later))
+  if later.ballot != chosen.ballot {
     prove every reports: List<Report?> {
       every carried: Proposal? {
         if past.shows_safe(reports, carried, later) { later.link == chosen.link }
       }
     } by {
       majorities_meet(votes, has_voted => has_voted, reports, report => report is not none)
-      prove every seat in 0..votes.size {
-        if votes[seat] and reports[seat] is some(report) { is_as_late(carried, chosen) }
-      } by {
-        if reports[seat] is some(report) and votes[seat] {
-          prove not contradicts(:sealed(seat, later.ballot, report), :accepted(seat, chosen))
-        }
-      }
 
       if carried is some(earlier) { later_proposals_agree(past, votes, chosen, earlier) }
     }
@@ -95,7 +72,6 @@ proof fn proposals_cover(past: History, stored: [Size], count: Int, proposal: Pr
   claim count <= proposal.link.length
   decreases (proposal.ballot.round, Int(proposal.ballot.city))
 
-  prove past.vouches_for(:propose(proposal))
   prove every reports: List<Report?> {
     every carried: Proposal? {
       if past.shows_safe(reports, carried, proposal) { count <= proposal.link.length }
@@ -104,31 +80,9 @@ proof fn proposals_cover(past: History, stored: [Size], count: Int, proposal: Pr
     if carried is some(earlier) {
       proposals_cover(past, stored, count, earlier)
     } else {
+      // Some server both confirmed the entries and reported to this mover.
       majorities_meet(stored, held => held >= count, reports, report => report is not none)
-      prove every seat in 0..stored.size {
-        if stored[seat] > 0 and reports[seat] is some(report) { stored[seat] <= report.count }
-      } by {
-        if reports[seat] is some(report) and stored[seat] > 0 {
-          prove not contradicts(:sealed(seat, proposal.ballot, report), :stored(seat, stored[seat]))
-        }
-      }
     }
-  }
-}
-
-proof fn chosen_was_proposed(past: History, proposal: Proposal) {
-  require past.is_lawful(), past.is_chosen(proposal)
-  claim past.has(:propose(proposal)), proposal.link.length <= past.order.size
-}
-
-proof fn final_link_fits(past: History, link: Link) {
-  require past.is_lawful(), past.is_final(link)
-  claim link.length <= past.order.size
-
-  prove every proposal: Proposal {
-    if past.is_chosen(proposal) { proposal.link.length <= past.order.size }
-  } by {
-    chosen_was_proposed(past, proposal)
   }
 }
 
@@ -143,7 +97,6 @@ proof fn final_link_covers(past: History, link: Link, count: Int) {
       }
     }
   } by {
-    chosen_was_proposed(past, proposal)
     proposals_cover(past, stored, count, proposal)
   }
 }
@@ -159,7 +112,6 @@ proof fn one_final_link(past: History, first: Link, second: Link) {
       }
     }
   } by {
-    chosen_was_proposed(past, b)
     prove every votes: List<Bool> {
       if past.shows_chosen(votes, a) { a.link == b.link }
     } by {
@@ -171,36 +123,9 @@ proof fn one_final_link(past: History, first: Link, second: Link) {
 proof fn still_vouches(past: History, next: History, message: Message) {
   require past.leads_to(next), past.vouches_for(message)
   claim next.vouches_for(message)
-
-  if message is :propose(proposal) {
-    prove every reports: List<Report?> {
-      every carried: Proposal? {
-        if past.shows_safe(reports, carried, proposal) {
-          next.shows_safe(reports, carried, proposal)
-        }
-      }
-    }
-  }
-}
-
-proof fn still_stored(past: History, next: History, count: Int) {
-  require past.leads_to(next), past.is_stored(count)
-  claim next.is_stored(count)
-
-  prove every stored: List<Size> {
-    if past.shows_stored(stored, count) { next.shows_stored(stored, count) }
-  }
 }
 
 proof fn still_final(past: History, next: History, link: Link) {
   require past.leads_to(next), past.is_final(link)
   claim next.is_final(link)
-
-  prove every proposal: Proposal {
-    if past.is_chosen(proposal) { next.is_chosen(proposal) }
-  } by {
-    prove every votes: List<Bool> {
-      if past.shows_chosen(votes, proposal) { next.shows_chosen(votes, proposal) }
-    }
-  }
 }
