@@ -41,3 +41,35 @@ test "a setting that's out of range is refused" with scenarios {
     }
   })
 }
+
+test "the example in README.md" with scenarios {
+  stdout = """
+    Events
+      0.321s  Brussels bids to follow segment 0
+      0.349s  Luxembourg bids to follow segment 0
+      0.403s  segment 0 ends with 2 entries, and the next is in Brussels
+      0.803s  the sequencer of segment 1 crashes
+      1.150s  Strasbourg times out, and tries to recover segment 1
+      1.199s  segment 1 ends with 3 entries, and the next is in Brussels
+
+    Chain
+      segment 0  Strasbourg  sealed  positions 0-1
+      segment 1  Brussels    sealed  positions 2-4
+      segment 2  Brussels    open    position 5
+
+    Entries
+      0  segment 0  Strasbourg  document 1 in French
+      1  segment 0  Strasbourg  document 1 in German
+      2  segment 1  Brussels    document 1 in Italian
+      3  segment 1  Brussels    document 1 in Polish
+      4  segment 1  Brussels    document 2 in French
+      5  segment 2  Brussels    document 2 in German
+
+    Every office has read the same 6 entries in 3 segments.
+
+    """
+  with_tool(() => {
+    expect run_command("--seed 5 --translations 6 --moves 1 --crashes 1 --partitions 0")
+      == CommandResult { stdout }
+  })
+}
