@@ -21,7 +21,16 @@ pub fn Mover.new(city: City, home: City, server_count: Size) -> Mover {
   Mover { server_count, home, ballot: Ballot { round: 0, city } }
 }
 
-pub fn Mover.crash(edit self) { @enter(:watching) }
+pub fn Mover.crash(edit self) {
+  claim self == (old self).restarted()
+
+  @enter(:watching)
+}
+
+// A new mover that has nothing but this one's disk.
+pub spec fn Mover.restarted(self) -> Mover {
+  Mover { server_count: @server_count, home: @home, ballot: @ballot }
+}
 
 fn Mover.enter(edit self, take phase: Phase) {
   @phase = phase

@@ -100,8 +100,11 @@ pub fn Parliament.tick_sequencer(edit self, segment: Size) {
   @step(segment, :sequencer, :tick(:sequencer))
 }
 
-// The node loses what it held in memory.
-pub fn Parliament.crash(edit self, segment: Size, node: Node) { @step(segment, node, :crash(node)) }
+pub fn Parliament.crash(edit self, segment: Size, node: Node) {
+  claim @segments[segment].has_crashed(node, (old @segments)[segment])
+
+  @step(segment, node, :crash(node))
+}
 
 // The packet stays in flight until it's discarded.
 pub fn Parliament.deliver(edit self, ticket: Ticket, node: Node) {

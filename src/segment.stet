@@ -20,6 +20,8 @@ pub type Segment {
   claim every seat, server in @servers { server.seat == seat and server.fits(@past) }
   claim if @sequencer is some(running) { running.fits(@past) }
   claim every city, mover in @movers { Int(mover.ballot.city) == city and mover.fits(@past) }
+  // A sequencer that has stopped never runs again.
+  claim every method { old @sequencer is not none or @sequencer is none }
 
 pub type Step =
   | receive(Node, Message)
@@ -50,6 +52,7 @@ pub fn Segment.step(edit self, step: Step) -> Message? {
   proved require if step is :receive(_, message) { @past.has(message) }
   claim identical(@past, (old @past).after(result)) and (old @past).leads_to(@past)
   claim result is not some(:submit(_))
+  claim if step is :crash(node) { result is none and @has_crashed(node, old self) }
 
   spec before = self
   var output: Message? = none
@@ -72,6 +75,17 @@ pub fn Segment.step(edit self, step: Step) -> Message? {
   proof others_still_fit(before, step.node(), output)
   @past = proof_only(@past.after(output))
   output
+}
+
+// The node has kept what it had on disk, and lost all the rest.
+pub spec fn Segment.has_crashed(self, node: Node, before: Segment) -> Bool {
+  match node {
+    :server(seat) =>
+      before.servers.get(seat) is some(server) and @servers.get(seat) == server.restarted()
+    :sequencer => @sequencer is none
+    :city(city) =>
+      before.movers.get(Int(city)) is some(mover) and @movers.get(Int(city)) == mover.restarted()
+  }
 }
 
 // Adds an office's request to the history that the proofs read.

@@ -19,8 +19,15 @@ pub fn Server.new(seat: Seat) -> Server { Server { seat } }
 pub fn Server.is_sealed(self) -> Bool { @promised is not none or @link is not none }
 
 pub fn Server.crash(edit self) {
+  claim self == (old self).restarted()
+
   @acknowledged = 0
   @waiting = none
+}
+
+// A new server that has nothing but this one's disk.
+pub spec fn Server.restarted(self) -> Server {
+  Server { seat: @seat, entries: @entries, promised: @promised, vote: @vote, link: @link }
 }
 
 pub fn Server.receive(edit self, message: Message) -> Message? {
