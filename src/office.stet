@@ -9,9 +9,19 @@ pub type Office {
   pub readonly log: List<Translation> = [],
   pub readonly logged: Set<Translation> = Set(),
   pub readonly pending: Deque<Translation> = Deque(),
+  // In order, all that it has approved and hadn't already read.
+  pub readonly approved: ProofOnly<List<Translation>> = proof_only([]),
 }
   claim @start <= @log.size
-  claim every entry in @log { @logged.has(entry) }
+  claim every entry: Translation { @logged.has(entry) == @log.has(entry) }
+  // A translation waits its turn, and is forgotten only once the office has read it in the log.
+  claim @done() >= 0
+  claim every i in 0..@pending.size { @pending[i] == @approved[@done() + i] }
+  claim every i in 0..@done() { @log.has(@approved[i]) }
+  claim if @pending.first() is some(next) { not @log.has(next) }
+
+// How many approvals are no longer pending.
+spec fn Office.done(self) -> Int { @approved.size - @pending.size }
 
 pub fn Office.new(city: City) -> Office { Office { city } }
 
@@ -19,7 +29,12 @@ pub fn Office.new(city: City) -> Office { Office { city } }
 pub fn Office.segment(self) -> Size { @chain.size }
 
 pub fn Office.approve(edit self, translation: Translation) {
-  if not @logged.has(translation) { @pending.push_back(translation) }
+  claim @approved
+    == if @log.has(translation) { old @approved } else { old @approved + [translation] }
+
+  if @logged.has(translation) { return }
+  @pending.push_back(translation)
+  @approved = proof_only(@approved + [translation])
 }
 
 // What the office sends at each tick, and whenever it has made progress. A translation whose
@@ -28,6 +43,12 @@ pub fn Office.approve(edit self, translation: Translation) {
 pub fn Office.requests(self) -> List<Message> {
   claim every request in result {
     request is :read(_, _) or (request is :submit(translation) and not @log.has(translation))
+  }
+
+  // It submits the earliest approval that it hasn't yet read in the log, and no other.
+  claim every translation: Translation {
+    result.has(:submit(translation))
+      == (@approved.first_where(each => not @log.has(each)) == translation)
   }
 
   var requests: List<Message> = [:read(@city, @log.size - @start)]

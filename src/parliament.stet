@@ -110,9 +110,7 @@ pub fn Parliament.crash(edit self, segment: Size, node: Node) {
 pub fn Parliament.deliver(edit self, ticket: Ticket, node: Node) {
   packet = @in_flight.get(ticket) else panic("a discarded packet was delivered")
   @step(packet.segment, node, :receive(node, packet.message))
-  if node is :city(city) and @offices[Int(city)].receive(packet.segment, packet.message) {
-    @send_requests(city)
-  }
+  if node is :city(city) and @tell_office(city, packet) { @send_requests(city) }
 }
 
 pub fn Parliament.discard(edit self, ticket: Ticket) { _ = @in_flight.swap_remove(ticket) }
@@ -134,6 +132,13 @@ fn Parliament.step(edit self, segment: Size, sender: Node, step: Step) {
   }
 
   @send(Packet { segment, sender, message })
+}
+
+// Returns whether the office made progress.
+fn Parliament.tell_office(edit self, city: City, packet: Packet) -> Bool {
+  proved require was_sent(packet, @segments)
+
+  @offices[Int(city)].receive(packet.segment, packet.message)
 }
 
 fn Parliament.send_requests(edit self, city: City) {

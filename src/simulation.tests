@@ -2,12 +2,25 @@ import ./audit { Audit }
 
 // Runs a simulation, and checks that it kept every rule and got every translation to every office.
 fn audited(settings: Settings) -> Outcome {
-  var audit = Audit()
-  outcome = run(settings, (_, packet) => audit.observe(packet))
+  var audit = Audit(), submitters = Map<Translation, Node>()
+  outcome = run(settings, (_, packet) => {
+    audit.observe(packet)
+    if packet.message is :submit(translation) { submitters[translation] = packet.sender }
+  })
+
   audit.check(outcome.parliament)
   expect outcome.is_settled
   approved = List.filled_by(settings.translations, number => nth_translation(number))
-  for office in outcome.parliament.offices { expect Set.of(office.log) == Set.of(approved) }
+  for office in outcome.parliament.offices {
+    expect Set.of(office.log) == Set.of(approved)
+
+    // Each translation is approved in just one city, so no other can overtake with it.
+    for city in City.all {
+      expect office.log.filter(entry => submitters[entry] == :city(city))
+        == approved.filter(entry => submitters[entry] == :city(city))
+    }
+  }
+
   outcome
 }
 
