@@ -1,20 +1,30 @@
 // The protocol as the proofs see it: all that has ever been sent about one segment, and what may be
 // sent next. None of this runs. Each node is proved to send only what `allows` permits, and
 // `stays_lawful` shows that this is enough.
-import ./protocol { Ballot, Link, Message, Node, Proposal, Report, Run, Translation }
+import ./protocol { Ballot, City, Link, Message, Node, Proposal, Report, Run, Translation }
 
 part proofs/history
 
 pub spec data History {
   server_count: Int,
+  home: City,
+  bidders: SpecSet<City>,  // The cities that have asked to have the next segment.
   sent: SpecSet<Message>,
   order: List<Translation>,  // What the sequencer has asked the servers to store.
   settled: Int,              // How much of that is permanent, by an acknowledgment or by the link.
   link: Link?,
 }
 
-pub spec fn History.blank(server_count: Int) -> History {
-  History { server_count, sent: SpecSet<Message>(), order: [], settled: 0, link: none }
+pub spec fn History.blank(home: City, server_count: Int) -> History {
+  History {
+    server_count,
+    home,
+    bidders: SpecSet<City>(),
+    sent: SpecSet<Message>(),
+    order: [],
+    settled: 0,
+    link: none,
+  }
 }
 
 pub spec fn History.has(self, message: Message) -> Bool { @sent.has(message) }
@@ -37,6 +47,13 @@ pub spec fn History.after(self, output: Message?) -> History {
     else => History { ..self, sent }
   }
 }
+
+pub spec fn History.after_bid(self, city: City) -> History {
+  History { ..self, bidders: @bidders.with_key(city) }
+}
+
+// The log stays where it is, or goes to a city that has asked for it.
+pub spec fn History.may_go_to(self, city: City) -> Bool { city == @home or @bidders.has(city) }
 
 // A majority of servers said that they held `count` entries before they were sealed.
 pub spec fn History.shows_stored(self, stored: [Size], count: Int) -> Bool {
@@ -115,7 +132,7 @@ pub spec fn History.vouches_for(self, message: Message) -> Bool {
     :heartbeat(acknowledged) => acknowledged <= @settled
     :sealed(_, ballot, Report { vote: some(vote), .. }) =>
       @has(:propose(vote)) and not ballot.is_before(vote.ballot)
-    :propose(proposal) => @is_safe(proposal)
+    :propose(proposal) => @is_safe(proposal) and @may_go_to(proposal.link.home)
     :accepted(_, proposal) => @has(:propose(proposal)) and proposal.link.length <= @order.size
     :linked(link) => @link == link
     else => true
@@ -188,6 +205,7 @@ pub spec fn History.is_lawful(self) -> Bool {
 // Nothing that was permanent has changed.
 pub spec fn History.leads_to(self, later: History) -> Bool {
   later.server_count == @server_count
+    and (every city: City { not @may_go_to(city) or later.may_go_to(city) })
     and (every message: Message { not @has(message) or later.has(message) })
     and @order.is_prefix_of(later.order)
     and @settled <= later.settled

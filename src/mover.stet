@@ -40,7 +40,7 @@ fn Mover.enter(edit self, take phase: Phase) {
 pub fn Mover.begin(edit self, destination: City) -> Message {
   claim @ballot.city == old @ballot.city and may_send(:city(@ballot.city), result)
   claim every past: History {
-    if past.is_lawful() and (old self).fits(past) {
+    if past.is_lawful() and (old self).fits(past) and past.may_go_to(destination) {
       past.allows(result) and @fits(past.after(result))
     }
   }
@@ -67,6 +67,12 @@ pub fn Mover.tick(edit self) -> Message? {
     if past.is_lawful() and (old self).fits(past) {
       past.allows(result) and @fits(past.after(result))
     }
+  }
+
+  // A new attempt keeps the aim of the one that it replaces, and a recovery stays at home.
+  claim if @ballot != old @ballot {
+    @phase is :sealing(destination, _)
+      and destination == if old @phase is :proposing(link, _) { link.home } else { @home }
   }
 
   @waited += 1
@@ -159,12 +165,14 @@ fn longest_copy(reports: [Report?]) -> Size {
 // What the mover believes is true of the history, and it won't use a ballot for a second link.
 pub spec fn Mover.fits(self, past: History) -> Bool {
   @server_count == past.server_count
+    and @home == past.home
     and (every proposal: Proposal {
       not (@may_yet_use(proposal.ballot) and past.has(:propose(proposal)))
     })
     and match @phase {
       :watching => true
-      :sealing(_, reports) => past.has_reports(reports, @ballot)
+      :sealing(destination, reports) =>
+        past.may_go_to(destination) and past.has_reports(reports, @ballot)
       :proposing(link, votes) => {
         proposal = Proposal { ballot: @ballot, link }
         past.has(:propose(proposal)) and past.has_votes(votes, proposal)

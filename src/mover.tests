@@ -67,3 +67,16 @@ test "a silent sequencer is replaced in the same city" {
   expect mover.hear(0, 2)
     == :propose(Proposal { ballot, link: Link { length: 2, home: :strasbourg } })
 }
+
+test "a mover that gives up on a proposal tries again for the same city" {
+  destination = each(City.all)
+  var mover = Mover(:brussels, :strasbourg, 1)
+  _ = mover.begin(destination)
+  first = mover.hear(0, 2)
+  for _ in 0..10 { expect mover.tick() == first }
+
+  ballot = ballot_of(2, :brussels)
+  expect mover.tick() == :seal(ballot)
+  expect mover.hear(0, 1)
+    == :propose(Proposal { ballot, link: Link { length: 1, home: destination } })
+}

@@ -1,6 +1,6 @@
 // Every node, and the messages in flight between them. There's no clock or chance here: the caller
 // plays the network, and may deliver any message to any node, late, repeatedly or never.
-import ./history { is_distinct }
+import ./history { final_link_was_wanted, is_distinct }
 import ./office { Office }
 import ./protocol { City, Link, Message, Node, Run, Translation }
 import ./segment { Segment, Step }
@@ -60,6 +60,17 @@ pub type Parliament {
   claim every office in @offices { office.start == @segments[office.chain.size].start }
   claim every _, packet in @in_flight { was_sent(packet, @segments) }
 
+// The log only ever moves to a city that bid for it while it was in the segment that it leaves.
+pub proof fn moves_only_to_a_bidder(parliament: Parliament, number: Size) {
+  require number < parliament.chain.size
+
+  spec sealed = parliament.segments[number]
+  spec next = parliament.segments[number + 1]
+  claim next.home == sealed.home or sealed.past.bidders.has(next.home)
+
+  final_link_was_wanted(sealed.past, parliament.chain[number])
+}
+
 spec fn appears_in(log: [Translation], entries: [Translation], position: Int) -> Bool {
   0 <= position <= log.size - entries.size and log[position..position + entries.size] == entries
 }
@@ -88,7 +99,9 @@ pub fn Parliament.approve(edit self, city: City, translation: Translation) {
 
 // The city tries to close the latest segment that it knows of, and bring the log to itself.
 pub fn Parliament.request_move(edit self, city: City) {
-  @step(@offices[Int(city)].segment(), :city(city), :begin_move(city, city))
+  segment = @offices[Int(city)].segment()
+  @segments[segment].record_bid(city)
+  @step(segment, :city(city), :begin_move(city, city))
 }
 
 pub fn Parliament.tick_city(edit self, city: City) {
@@ -110,6 +123,9 @@ pub fn Parliament.crash(edit self, segment: Size, node: Node) {
 pub fn Parliament.deliver(edit self, ticket: Ticket, node: Node) {
   packet = @in_flight.get(ticket) else panic("a discarded packet was delivered")
   @step(packet.segment, node, :receive(node, packet.message))
+
+  // This step keeps the proof quick.
+  prove was_sent(packet, @segments)
   if node is :city(city) and @tell_office(city, packet) { @send_requests(city) }
 }
 
@@ -120,10 +136,20 @@ fn Parliament.step(edit self, segment: Size, sender: Node, step: Step) {
     segment < @segments.size and @segments[segment].past.has(received)
   }
 
+  proved require if step is :begin_move(_, destination) {
+    segment < @segments.size and @segments[segment].past.may_go_to(destination)
+  }
+
+  claim every number, before in old @segments { before.past.leads_to(@segments[number].past) }
+
   message = @segments[segment].step(step) else return
   if segment == @chain.size {
     @log = proof_only(@log[..@segments[segment].start] + @segments[segment].past.permanent())
   }
+
+  // These steps keep the proof quick: the log has only grown, so it still holds every segment.
+  prove (old @log).is_prefix_of(@log) and is_in_place(@segments[segment], @log)
+  prove every each in @segments { is_in_place(each, @log) }
 
   // The next segment's machines start, blank, when a link is first announced.
   if message is :linked(link) and segment == @chain.size {

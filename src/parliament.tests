@@ -112,6 +112,25 @@ test "a lone mover starts again if the longest copy is lost before anyone has fe
   expect parliament.chain == [Link { length: 0, home: :brussels }]
 }
 
+test "a recovery that has to start again still keeps the log where it is" {
+  var parliament = with_one_copy()
+  parliament.crash(0, :sequencer)
+  for _ in 0..30 {
+    parliament.tick_city(:brussels)
+
+    // Server 0 is lost just after it has reported its copy.
+    is_lost = parliament.segments[0].servers[0].is_sealed()
+    parliament.flush((packet, node) => {
+      node != :server(0) or (packet.message is :seal(_) and not is_lost)
+    })
+
+    if not parliament.chain.is_empty() { break }
+  }
+
+  expect parliament.segments[0].movers[Int(City.brussels)].ballot.round == 2
+  expect parliament.chain == [Link { length: 0, home: :strasbourg }]
+}
+
 // Takes one step of a hostile network. It mostly delivers a recent packet, but may pick any that
 // was ever sent, and may hand it to the wrong node.
 fn Parliament.meddle(edit self, edit rng: random.Rng) {

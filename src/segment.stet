@@ -16,7 +16,7 @@ pub type Segment {
   pub readonly movers: List<Mover>,    // There's one for each city.
   pub readonly past: ProofOnly<History>,
 }
-  claim @past.is_lawful() and @past.server_count == @servers.size
+  claim @past.is_lawful() and @past.server_count == @servers.size and @past.home == @home
   claim every seat, server in @servers { server.seat == seat and server.fits(@past) }
   claim if @sequencer is some(running) { running.fits(@past) }
   claim every city, mover in @movers { Int(mover.ballot.city) == city and mover.fits(@past) }
@@ -30,7 +30,7 @@ pub type Step =
   | begin_move(mover: City, destination: City)
 
 pub fn Segment.new(home: City, start: Size, server_count: Size) -> Segment {
-  claim identical(result.past, History.blank(server_count))
+  claim identical(result.past, History.blank(home, server_count))
   claim result.home == home and result.start == start
 
   Segment {
@@ -39,7 +39,7 @@ pub fn Segment.new(home: City, start: Size, server_count: Size) -> Segment {
     servers: List.filled_by(server_count, seat => Server(seat)),
     sequencer: Sequencer(server_count),
     movers: City.all.map(city => Mover(city, home, server_count)),
-    past: proof_only(History.blank(server_count)),
+    past: proof_only(History.blank(home, server_count)),
   }
 }
 
@@ -50,6 +50,7 @@ pub fn Segment.is_open(self) -> Bool {
 pub fn Segment.step(edit self, step: Step) -> Message? {
   // The network invents nothing.
   proved require if step is :receive(_, message) { @past.has(message) }
+  proved require if step is :begin_move(_, destination) { @past.may_go_to(destination) }
   claim identical(@past, (old @past).after(result)) and (old @past).leads_to(@past)
   claim result is not some(:submit(_))
   claim if step is :crash(node) { result is none and @has_crashed(node, old self) }
@@ -94,6 +95,13 @@ pub fn Segment.record_request(edit self, request: Message) {
   claim identical(@past, (old @past).after(request))
 
   @past = proof_only(@past.after(request))
+}
+
+// Adds a city's bid for the next segment to the history that the proofs read.
+pub fn Segment.record_bid(edit self, city: City) {
+  claim identical(@past, (old @past).after_bid(city))
+
+  @past = proof_only(@past.after_bid(city))
 }
 
 // Whichever minority of the servers is lost, one that's left holds every permanent entry.

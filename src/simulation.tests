@@ -21,6 +21,12 @@ fn audited(settings: Settings) -> Outcome {
     }
   }
 
+  segments = outcome.parliament.segments
+  for number, link in outcome.parliament.chain {
+    expect link.home == segments[number].home
+      or outcome.events.any(((_, event)) => event == :move_requested(link.home, number))
+  }
+
   outcome
 }
 

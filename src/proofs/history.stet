@@ -120,6 +120,11 @@ proof fn one_final_link(past: History, first: Link, second: Link) {
   }
 }
 
+pub proof fn final_link_was_wanted(past: History, link: Link) {
+  require past.is_lawful(), past.is_final(link)
+  claim past.may_go_to(link.home)
+}
+
 proof fn still_vouches(past: History, next: History, message: Message) {
   require past.leads_to(next), past.vouches_for(message)
   claim next.vouches_for(message)
