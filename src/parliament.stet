@@ -27,6 +27,13 @@ pub type Parliament {
   }
   // No translation has two positions.
   claim is_distinct(@log)
+  // The log has nothing that wasn't approved, and no approval is forgotten.
+  claim every entry in @log { was_approved(entry, @offices) }
+  claim every method {
+    every entry: Translation {
+      not was_approved(entry, old @offices) or was_approved(entry, @offices)
+    }
+  }
   // The segments follow the chain, with no gaps or overlaps.
   claim @segments.size == @chain.size + 1 and @segments[0].start == 0
   claim every number, link in @chain {
@@ -49,6 +56,7 @@ pub type Parliament {
     }
   }
   // Every office has read the start of the same log, along the same chain.
+  claim @offices.size == City.all.size
   claim every office in @offices {
     office.log.is_prefix_of(@log) and office.chain.is_prefix_of(@chain)
   }
@@ -58,6 +66,11 @@ pub type Parliament {
   }
   claim @log.size == @segments[@chain.size].start + @segments[@chain.size].past.settled
   claim every office in @offices { office.start == @segments[office.chain.size].start }
+  claim every segment in @segments {
+    every entry: Translation {
+      if segment.past.has(:submit(entry)) { was_approved(entry, @offices) }
+    }
+  }
   claim every _, packet in @in_flight { was_sent(packet, @segments) }
 
 // The log only ever moves to a city that bid for it while it was in the segment that it leaves.
@@ -69,6 +82,10 @@ pub proof fn moves_only_to_a_bidder(parliament: Parliament, number: Size) {
   claim next.home == sealed.home or sealed.past.bidders.has(next.home)
 
   final_link_was_wanted(sealed.past, parliament.chain[number])
+}
+
+pub spec fn was_approved(translation: Translation, offices: [Office]) -> Bool {
+  any office in offices { office.approved.has(translation) }
 }
 
 spec fn appears_in(log: [Translation], entries: [Translation], position: Int) -> Bool {
@@ -94,7 +111,25 @@ pub fn Parliament.new(server_count: Size) -> Parliament {
 }
 
 pub fn Parliament.approve(edit self, city: City, translation: Translation) {
+  claim was_approved(translation, @offices)
+
   @offices[Int(city)].approve(translation)
+}
+
+// Every office has adopted every link, and has read the whole log, which has all that was approved.
+pub spec fn Parliament.has_converged(self) -> Bool {
+  every office in @offices {
+    office.chain == @chain
+      and office.log == @log
+      and every entry in office.approved { @log.has(entry) }
+  }
+}
+
+pub fn Parliament.is_caught_up(self) -> Bool {
+  claim result == @has_converged()
+
+  @offices.all(office => office.pending.is_empty())
+    and @offices.all(office => office.chain == @chain and office.log == @offices[0].log)
 }
 
 // The city tries to close the latest segment that it knows of, and bring the log to itself.

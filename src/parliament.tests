@@ -131,6 +131,22 @@ test "a recovery that has to start again still keeps the log where it is" {
   expect parliament.chain == [Link { length: 0, home: :strasbourg }]
 }
 
+test "an office that has every entry but lacks the last link hasn't caught up" {
+  city = each(City.all)
+  var parliament = with_one_copy()
+  parliament.settle()
+  expect parliament.is_caught_up()
+
+  parliament.request_move(:brussels)
+  parliament.flush((packet, node) => packet.message is not :linked(_) or node != :city(city))
+  expect parliament.chain.size == 1 and parliament.offices.all(office => office.log.size == 1)
+  expect not parliament.is_caught_up()
+
+  parliament.settle()
+  expect parliament.is_caught_up()
+  parliament.expect_everyone_sees([(1, :brussels)], [1])
+}
+
 // Takes one step of a hostile network. It mostly delivers a recent packet, but may pick any that
 // was ever sent, and may hand it to the wrong node.
 fn Parliament.meddle(edit self, edit rng: random.Rng) {

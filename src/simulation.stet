@@ -67,6 +67,8 @@ const stall_limit = 1m
 
 // Runs until every office has read every translation. `watch` sees each packet as it's sent.
 pub fn run(settings: Settings, watch: fn(Duration, Packet)) -> Outcome {
+  claim if result.is_settled { result.parliament.has_converged() }
+
   var simulation = Simulation(settings), progress = 0, progress_at = 0s
   while not simulation.is_settled()
       and simulation.now < max(progress_at, simulation.calm_at) + stall_limit {
@@ -120,11 +122,9 @@ fn Simulation.schedule_within(edit self, span: Duration, task: Task) {
 }
 
 fn Simulation.is_settled(self) -> Bool {
-  Parliament { chain, segments, offices, .. } = @parliament
   @now >= @calm_at
-    and segments[chain.size].is_open()
-    and offices.all(office => office.pending.is_empty())
-    and offices.all(office => office.chain == chain and office.log == offices[0].log)
+    and @parliament.segments[@parliament.chain.size].is_open()
+    and @parliament.is_caught_up()
 }
 
 fn Simulation.run_one_tick(edit self, watch: fn(Duration, Packet)) {

@@ -13,6 +13,7 @@ fn audited(settings: Settings) -> Outcome {
   approved = List.filled_by(settings.translations, number => nth_translation(number))
   for office in outcome.parliament.offices {
     expect Set.of(office.log) == Set.of(approved)
+    expect office.chain == outcome.parliament.chain
 
     // Each translation is approved in just one city, so no other can overtake with it.
     for city in City.all {
@@ -83,6 +84,20 @@ test "whoever brought a link about is told before it" {
     expect events[..index].any(earlier => {
       earlier is :move_requested(_, tried) | :timed_out(_, tried) and tried == segment
     })
+  }
+}
+
+test "a run waits for an office that has missed a link" {
+  var simulation = Simulation(Settings { ..quiet, translations: 0 })
+  simulation.network.cut_off(:luxembourg, until: 3s)
+  simulation.request_move(:brussels)
+  while not simulation.is_settled() {
+    simulation.run_one_tick((_, _) => {})
+  }
+
+  expect 3s < simulation.now < 4s
+  for office in simulation.parliament.offices {
+    expect office.chain == [Link { length: 0, home: :brussels }]
   }
 }
 
