@@ -45,6 +45,8 @@ pub fn Office.requests(self) -> List<Message> {
     request is :read(_, _) or (request is :submit(translation) and not @log.has(translation))
   }
 
+  claim result.has(:read(@city, @log.size - @start))
+
   // It submits the earliest approval that it hasn't yet read in the log, and no other.
   claim every translation: Translation {
     result.has(:submit(translation))
@@ -58,6 +60,17 @@ pub fn Office.requests(self) -> List<Message> {
 
 // Returns whether the office made progress.
 pub fn Office.receive(edit self, segment: Size, message: Message) -> Bool {
+  // It takes the page that it asked for, and adopts the link once it has read that far.
+  spec is_current = segment == old @chain.size
+  spec offset = old @log.size - old @start
+  claim if is_current and message is :page(_, run) and run.offset == offset {
+    @log == old @log + run.entries
+  }
+
+  claim if is_current and message is :linked(link) and offset >= link.length {
+    @chain == old @chain + [link]
+  }
+
   if segment != @segment() { return false }
   match message {
     :acknowledged(run) | :page(_, run) => @learn(run)

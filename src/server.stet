@@ -38,6 +38,17 @@ pub fn Server.receive(edit self, message: Message) -> Message? {
     }
   }
 
+  // Once it has the link and the entries, it gives a reader the rest of them, and then the link.
+  claim if message is :linked(link) { @link == link }
+  claim if message is :read(city, offset) and @link is some(link) and link.length <= @entries.size {
+    result
+      == if offset < link.length {
+        :page(city, Run { offset, entries: @entries[offset..link.length] })
+      } else {
+        :linked(link)
+      }
+  }
+
   match message {
     :store(_) | :heartbeat(_) if @is_sealed() => :refused
     :store(run) | :fetched(_, run) => @store(run)
