@@ -12,6 +12,11 @@ data Options {
 Options is cli.Cli
 
 fn main() -> u8 {
+  // A run that stalls exits with 1, and only a run that settles exits with 0.
+  claim every simulation.run(_, _) returned outcome {
+    result == if outcome.is_settled { 0 } else { 1 }
+  }
+
   options = cli.read<Options>("homes") catch e { return cli.report(e) }
   outcome = simulation.run(options.settings, (at, packet) => if options.packets {
     Console.print(report.describe_packet(at, packet))

@@ -22,5 +22,8 @@ test "positions run on across segments, even an empty one" {
 
 test "a stalled run says so" {
   outcome = Outcome { parliament: Parliament(3), events: [], is_settled: false }
-  expect describe(outcome).contains("The run stalled. Strasbourg has read 0 entries in 1 segment.")
+  expect describe(outcome).ends_with(
+    "\n\nThe run stalled. Strasbourg has read 0 entries in 1 segment. "
+      + "Brussels has read 0 entries in 1 segment. Luxembourg has read 0 entries in 1 segment."
+  )
 }

@@ -69,14 +69,8 @@ const stall_limit = 1m
 pub fn run(settings: Settings, watch: fn(Duration, Packet)) -> Outcome {
   claim if result.is_settled { result.parliament.has_converged() }
 
-  var simulation = Simulation(settings), progress = 0, progress_at = 0s
-  while not simulation.is_settled()
-      and simulation.now < max(progress_at, simulation.calm_at) + stall_limit {
-    simulation.run_one_tick(watch)
-    entries_read = simulation.parliament.offices.sum(office => office.log.size)
-    if entries_read > progress { (progress, progress_at) = (entries_read, simulation.now) }
-  }
-
+  var simulation = Simulation(settings)
+  simulation.run_to_end(watch)
   is_settled = simulation.is_settled()
   Outcome { parliament: simulation.parliament, events: simulation.events, is_settled }
 }
@@ -125,6 +119,16 @@ fn Simulation.is_settled(self) -> Bool {
   @now >= @calm_at
     and @parliament.segments[@parliament.chain.size].is_open()
     and @parliament.is_caught_up()
+}
+
+// Stops once the run has settled or stalled.
+fn Simulation.run_to_end(edit self, watch: fn(Duration, Packet)) {
+  var progress = 0, progress_at = 0s
+  while not @is_settled() and @now < max(progress_at, @calm_at) + stall_limit {
+    @run_one_tick(watch)
+    entries_read = @parliament.offices.sum(office => office.log.size)
+    if entries_read > progress { (progress, progress_at) = (entries_read, @now) }
+  }
 }
 
 fn Simulation.run_one_tick(edit self, watch: fn(Duration, Packet)) {

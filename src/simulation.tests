@@ -91,14 +91,35 @@ test "a run waits for an office that has missed a link" {
   var simulation = Simulation(Settings { ..quiet, translations: 0 })
   simulation.network.cut_off(:luxembourg, until: 3s)
   simulation.request_move(:brussels)
-  while not simulation.is_settled() {
-    simulation.run_one_tick((_, _) => {})
-  }
-
+  simulation.run_to_end((_, _) => {})
   expect 3s < simulation.now < 4s
   for office in simulation.parliament.offices {
     expect office.chain == [Link { length: 0, home: :brussels }]
   }
+}
+
+test "a run has stalled a minute after the trouble ends, or after an office last read an entry" {
+  (returns_at, ends_at) = each((0s, 62s), (30s, 90s))
+  var simulation = Simulation(Settings { ..quiet, translations: 25 })
+  simulation.outages.take_down(:city(:brussels), until: returns_at)
+  simulation.outages.take_down(:city(:luxembourg), until: 24h)
+  simulation.run_to_end((_, _) => {})
+  expect not simulation.is_settled() and ends_at <= simulation.now < ends_at + 1s
+}
+
+test "a run hasn't settled while its last segment is sealed, or has no sequencer" {
+  var simulation = Simulation(quiet)
+  simulation.run_to_end((_, _) => {})
+  expect simulation.is_settled()
+  if each(true, false) {
+    simulation.crash_sequencer(0)
+  } else {
+    ticket = simulation.parliament.next_ticket
+    simulation.request_move(:brussels)
+    simulation.parliament.deliver(ticket, :server(1))
+  }
+
+  expect not simulation.is_settled()
 }
 
 // The tests below check that the faults which a run reports really happen.
