@@ -39,10 +39,18 @@ pub fn Audit.check(self, parliament: Parliament) {
     for position, entry in office.log { expect log.get_or_insert(position, entry) == entry }
   }
 
-  expect Set.of(log.values()).size == log.size
-
-  for segment, link in @links {
-    servers = parliament.segments[segment].servers
-    expect servers.count(server => server.entries.size >= link.length) > servers.size / 2
+  // Most of a segment's servers, sealed or not, have the same copy of it, with every entry seen.
+  seen_end = (log.keys().max() else -1) + 1
+  var start = 0
+  for number, segment in parliament.segments {
+    length = @links.get(number)?.length else max(seen_end - start, 0)
+    copies = segment.servers.map(server => copy server.entries.first_items(length))
+    shared_copy = copies.first_where(one => 2 * copies.count(other => other == one) > copies.size)
+      else panic("no majority has the same copy")
+    expect shared_copy.size == length
+    for offset, entry in shared_copy { expect log.get_or_insert(start + offset, entry) == entry }
+    start += length
   }
+
+  expect Set.of(log.values()).size == log.size
 }

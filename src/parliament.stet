@@ -3,7 +3,7 @@
 import ./history { final_link_was_wanted, is_distinct }
 import ./office { Office }
 import ./protocol { City, Link, Message, Node, Run, Translation }
-import ./segment { Segment, Step }
+import ./segment { Segment, Step, a_survivor_holds_permanent_entries }
 
 pub const first_home = City.strasbourg
 
@@ -82,6 +82,23 @@ pub proof fn moves_only_to_a_bidder(parliament: Parliament, number: Size) {
   claim next.home == sealed.home or sealed.past.bidders.has(next.home)
 
   final_link_was_wanted(sealed.past, parliament.chain[number])
+}
+
+// Whichever minority of a segment's servers is lost, one that's left has that part of the log.
+pub proof fn outlives_any_minority(parliament: Parliament, number: Size, is_lost: [Bool]) {
+  require number < parliament.segments.size
+
+  spec segment = parliament.segments[number]
+
+  require is_lost.size == segment.servers.size, 2 * is_lost.count(lost => lost) < is_lost.size
+
+  spec end = parliament.segments.get(number + 1)?.start else parliament.log.size
+  claim any seat in 0..is_lost.size {
+    not is_lost[seat]
+      and parliament.log[segment.start..end].is_prefix_of(segment.servers[seat].entries)
+  }
+
+  a_survivor_holds_permanent_entries(segment, is_lost)
 }
 
 pub spec fn was_approved(translation: Translation, offices: [Office]) -> Bool {

@@ -171,18 +171,60 @@ fn Parliament.meddle(edit self, edit rng: random.Rng) {
   }
 }
 
+// Audits the rules all along, since a later step can make up for a copy that was missing.
+fn after_meddling(server_count: Size, edit rng: random.Rng, edit audit: Audit) -> Parliament {
+  var parliament = Parliament(server_count)
+  for _ in 0..150 {
+    first_ticket = parliament.next_ticket
+    for _ in 0..20 { parliament.meddle(edit rng) }
+    for ticket in first_ticket..parliament.next_ticket {
+      audit.observe(parliament.in_flight[ticket])
+    }
+
+    audit.check(parliament)
+  }
+
+  parliament
+}
+
 test "a hostile network breaks no rule" {
   server_count = each(1..=5)
   var links = 0, entries = 0
   for seed in 0..40 {
-    var parliament = Parliament(server_count), rng = random.new(seed), audit = Audit()
-    for _ in 0..3000 { parliament.meddle(edit rng) }
-    for _, packet in parliament.in_flight { audit.observe(packet) }
-    audit.check(parliament)
+    var rng = random.new(seed), audit = Audit()
+    parliament = after_meddling(server_count, edit rng, edit audit)
     links += parliament.chain.size
     entries += parliament.offices[0].log.size
   }
 
   // The runs have to get somewhere, or they'd show nothing.
   expect links >= 80 and entries >= 80
+}
+
+test "after a hostile network, everyone catches up without a minority of each segment's servers" {
+  server_count = each(1..=5)
+  for seed in 40..60 {
+    var rng = random.new(seed), audit = Audit()
+    var parliament = after_meddling(server_count, edit rng, edit audit)
+    approved =
+      Set.of(parliament.offices.flat_map(office => office.log + office.pending.map(each => each)))
+    var seats = List.filled_by(server_count, seat => Node.server(seat))
+    rng.shuffle(edit seats)
+    lost = seats[..(server_count - 1) / 2]
+
+    for ticket in parliament.in_flight.keys() { parliament.discard(ticket) }
+    for _ in 0..60 {
+      for segment in 0..parliament.segments.size { parliament.tick_sequencer(segment) }
+      for city in City.all { parliament.tick_city(city) }
+      parliament.flush((packet, node) => {
+        audit.observe(packet)
+        not lost.has(node)
+      })
+    }
+
+    audit.check(parliament)
+    for office in parliament.offices {
+      expect office.chain == parliament.chain and Set.of(office.log) == approved
+    }
+  }
 }

@@ -1,6 +1,6 @@
 // The nodes that take part in one segment. They share nothing: each step gives one node one event,
 // and returns the message that it sends.
-import ./history { History, may_send, stays_lawful }
+import ./history { History, majorities_meet, may_send, stays_lawful }
 import ./mover { Mover }
 import ./protocol { City, Message, Node, Proposal }
 import ./sequencer { Sequencer }
@@ -104,7 +104,6 @@ pub fn Segment.record_bid(edit self, city: City) {
   @past = proof_only(@past.after_bid(city))
 }
 
-// Whichever minority of the servers is lost, one that's left holds every permanent entry.
 pub proof fn majority_holds_permanent_entries(segment: Segment) {
   require segment.past.settled > 0
 

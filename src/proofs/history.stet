@@ -36,7 +36,12 @@ proof fn nothing_is_undone(past: History, message: Message) {
   }
 }
 
-proof fn majorities_meet<A: Exact, B: Exact>(xs: [A], f: fn(A) -> Bool, ys: [B], g: fn(B) -> Bool) {
+pub proof fn majorities_meet<A: Exact, B: Exact>(
+  xs: [A],
+  f: fn(A) -> Bool,
+  ys: [B],
+  g: fn(B) -> Bool,
+) {
   require xs.size == ys.size, xs.count(f) + ys.count(g) > xs.size
   claim any seat in 0..xs.size { f(xs[seat]) and g(ys[seat]) }
   decreases xs.size

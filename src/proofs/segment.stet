@@ -59,3 +59,20 @@ proof fn majority_is_long_enough(segment: Segment) {
     )
   }
 }
+
+pub proof fn a_survivor_holds_permanent_entries(segment: Segment, is_lost: [Bool]) {
+  require is_lost.size == segment.servers.size, 2 * is_lost.count(lost => lost) < is_lost.size
+
+  spec permanent = segment.past.permanent()
+  claim any seat in 0..is_lost.size {
+    not is_lost[seat] and permanent.is_prefix_of(segment.servers[seat].entries)
+  }
+
+  if segment.past.settled > 0 { majority_holds_permanent_entries(segment) }
+  majorities_meet(
+    is_lost,
+    lost => not lost,
+    segment.servers,
+    server => permanent.is_prefix_of(server.entries),
+  )
+}
