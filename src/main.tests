@@ -33,6 +33,14 @@ test "--packets adds the traffic, and doesn't change the run" with scenarios {
   })
 }
 
+test "the defaults ask for every kind of trouble" with scenarios {
+  with_tool(() => {
+    expect run_command("") == run_command(
+      "--seed 1 --translations 24 --moves 2 --crashes 3 --partitions 1 --servers 3 --loss 5"
+    )
+  })
+}
+
 test "a setting that's out of range is refused" with scenarios {
   with_tool(() => {
     for arguments in ["--servers 0", "--loss 101", "--moves -1", "--seed x"] {

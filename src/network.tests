@@ -16,6 +16,7 @@ test "packets are lost at the given rate until the network calms, and some are r
 
 test "a city that's cut off can only reach itself, until its longest outage ends" {
   var network = Network(random.new(1), loss: 0, lossy_until: 0s)
+  network.cut_off(:brussels, until: 1.5s)
   network.cut_off(:brussels, until: 3s)
   network.cut_off(:brussels, until: 1s)
   expect network.arrivals(:brussels, :strasbourg, 2s).is_empty()

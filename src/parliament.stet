@@ -34,6 +34,8 @@ pub type Parliament {
       not was_approved(entry, old @offices) or was_approved(entry, @offices)
     }
   }
+  // Every segment has as many servers as were asked for.
+  claim every segment in @segments { segment.servers.size == @server_count }
   // The segments follow the chain, with no gaps or overlaps.
   claim @segments.size == @chain.size + 1 and @segments[0].start == 0
   claim every number, link in @chain {

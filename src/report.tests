@@ -27,3 +27,10 @@ test "a stalled run says so" {
       + "Brussels has read 0 entries in 1 segment. Luxembourg has read 0 entries in 1 segment."
   )
 }
+
+test describe_event {
+  :server_crashed(4, 2, 300ms)    => "server 2 of segment 4 crashes, and is down for 300ms"
+  :server_destroyed(4, 2)         => "server 2 of segment 4 is lost for good"
+  :city_crashed(:brussels, 300ms) => "Brussels's mover crashes, and is down for 300ms"
+  :cut_off(:luxembourg, 300ms)    => "Luxembourg is cut off for 300ms"
+}

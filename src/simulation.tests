@@ -268,3 +268,82 @@ test "a city that's reported cut off is, with its servers, for just as long as w
 
   expect victims == Set.of(City.all)
 }
+
+// The tests below check that a run has the trouble that its settings ask for.
+
+test "each partition cuts a city off" {
+  partitions = each(1, 5)
+  events = audited(Settings { ..quiet, seed: each(0..5), partitions }).events
+  expect events.count(((_, event)) => event is :cut_off(_, _)) == partitions
+}
+
+test "in a race, the two cities that don't have the log bid within 60 ms" {
+  var simulation = after_a_move(each(0..10))
+  start = simulation.now
+  simulation.events.clear()
+  simulation.perform(:race)
+  simulation.run_to_end((_, _) => {})
+  var bidders = List<City>()
+  for (at, event) in simulation.events {
+    :move_requested(city, _) = event else continue
+    expect at <= start + 60ms
+    bidders.push(city)
+  }
+
+  expect bidders.size == 2 and bidders.has(:strasbourg) and bidders.has(:luxembourg)
+}
+
+test "a crash hits the sequencer, a server, or a city that has just bid" {
+  var hits = Set<Node>()
+  for seed in 0..60 {
+    events = audited(Settings { ..quiet, seed, crashes: 1 }).events
+    victims = events.filter_map(((_, event)) => match event {
+      :sequencer_crashed(0) => some(Node.sequencer)
+      :server_crashed(0, seat, _) | :server_destroyed(0, seat) => Node.server(seat)
+      :city_crashed(city, _) => Node.city(city)
+      else => none
+    })
+
+    expect victims.size == 1
+    hits.add(victims[0])
+    if victims[0] is :city(city) {
+      (bid_at, bid) = events[0]
+      expect bid == :move_requested(city, 0)
+      expect events.any(((at, event)) => event is :city_crashed(_, _) and at <= bid_at + 50ms)
+    }
+  }
+
+  expect hits.size == 7
+}
+
+test "a crash or a bid that falls on a machine that's down doesn't happen" {
+  var simulation = after_a_move(1)
+  simulation.crash_sequencer(1)
+  for seat in 0..3 { simulation.outages.take_down(:server(1, seat), until: 2s) }
+  for city in City.all { simulation.outages.take_down(:city(city), until: 2s) }
+  events = copy simulation.events
+  next_ticket = simulation.parliament.next_ticket
+  for _ in 0..20 { simulation.perform(:crash_something) }
+  for city in City.all { simulation.perform(:crash_city(city)) }
+  expect simulation.events == events and simulation.parliament.next_ticket == next_ticket
+}
+
+test "with every packet lost, no server hears anything until a second after the last incident" {
+  var first_answer: Duration? = none
+
+  // Three incidents are spread over 1.5 s.
+  settings = Settings { moves: 1, crashes: 1, partitions: 1, loss: 100 }
+  _ = run(settings, (at, packet) => if packet.sender is :server(_) {
+    first_answer = first_answer else at
+  })
+
+  expect first_answer is some(at) and 2.5s < at < 2.6s
+}
+
+test "a packet that the network repeats is delivered twice" {
+  var simulation = after_a_move(1)
+  simulation.agenda = Heap()
+  for _ in 0..1000 { simulation.post(0, 1, :sequencer, [:server(0)]) }
+  deliveries = simulation.agenda.unordered().count(each => each.task is :deliver(_, _, _))
+  expect 1005 < deliveries < 1040
+}
