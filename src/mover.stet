@@ -94,6 +94,8 @@ pub fn Mover.receive(edit self, message: Message) -> Message? {
     }
   }
 
+  claim if message is :linked(link) { @phase == :done(link) }
+
   match message {
     :sealed(seat, ballot, report) if ballot == @ballot => return @count_report(seat, report)
     :accepted(seat, proposal) => return @count_vote(seat, proposal)

@@ -80,3 +80,12 @@ test "a mover that gives up on a proposal tries again for the same city" {
   expect mover.hear(0, 1)
     == :propose(Proposal { ballot, link: Link { length: 1, home: destination } })
 }
+
+test "a mover that hears of a rival's link adopts it, passes it on, and doesn't try again" {
+  var mover = sealing(1)
+  link = Link { length: 4, home: :luxembourg }
+  expect mover.receive(:linked(link)) is none
+  _ = mover.receive(:outbid(:brussels, ballot_of(5, :strasbourg)))
+  for _ in 0..30 { expect mover.tick() == :linked(link) }
+  expect mover.begin(:brussels) == :linked(link)
+}

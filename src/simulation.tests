@@ -77,6 +77,28 @@ test "the log recovers by itself from each crash of a sequencer" {
   expect crashed.all(segment => segment < outcome.parliament.chain.size)
 }
 
+test "each city waits its own time for a heartbeat, and then recovers the log where it is" {
+  (city, wait) = each((City.strasbourg, 300ms), (City.brussels, 500ms), (City.luxembourg, 700ms))
+  var simulation = after_a_move(1)
+  start = simulation.now
+  for other in City.all {
+    if other != city { simulation.outages.take_down(:city(other), until: 3s) }
+  }
+
+  simulation.crash_sequencer(1)
+  simulation.events.clear()
+  simulation.run_to_end((_, _) => {})
+  expect simulation.events[0] == (start + wait, :timed_out(city, 1))
+  expect simulation.parliament.chain.map(link => link.home) == [City.brussels, :brussels]
+}
+
+test "a run doesn't hold on to old packets or stopped sequencers" {
+  var simulation = Simulation(troubled(1))
+  simulation.run_to_end((_, _) => {})
+  expect simulation.parliament.next_ticket > 2000 and simulation.parliament.in_flight.size < 100
+  expect simulation.parliament.chain.size > 10 and simulation.sequencers.size <= 2
+}
+
 test "whoever brought a link about is told before it" {
   events = audited(Settings { seed: each(0..10), crashes: 30 }).events.map(timed => timed.1)
   for index, event in events {
