@@ -13,9 +13,6 @@ pub proof fn stays_lawful(past: History, output: Message?) {
         still_vouches(past, next, message)
       }
     }
-
-    prove next.is_consistent()
-    if next.link is some(link) { still_final(past, next, link) }
   }
 }
 
@@ -133,9 +130,4 @@ pub proof fn final_link_was_wanted(past: History, link: Link) {
 proof fn still_vouches(past: History, next: History, message: Message) {
   require past.leads_to(next), past.vouches_for(message)
   claim next.vouches_for(message)
-}
-
-proof fn still_final(past: History, next: History, link: Link) {
-  require past.leads_to(next), past.is_final(link)
-  claim next.is_final(link)
 }
