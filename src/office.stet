@@ -14,6 +14,10 @@ pub type Office {
 }
   claim @start <= @log.size
   claim every entry: Translation { @logged.has(entry) == @log.has(entry) }
+  // It never goes back on what it has read.
+  claim every method {
+    (old @log).is_prefix_of(@log) and (old @chain).is_prefix_of(@chain)
+  }
   // A translation waits its turn, and is forgotten only once the office has read it in the log.
   claim @done() >= 0
   claim every i in 0..@pending.size { @pending[i] == @approved[@done() + i] }
