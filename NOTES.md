@@ -17,11 +17,13 @@
 ## Other rules
 - The log starts in Strasbourg. All of a segment's servers, and its sequencer, are in its home city.
 - A translation is a document's number and a language. Approving the same one again, in any city, adds nothing.
-- An office submits one translation at a time, in the order that it approved them.
+- An office submits one translation at a time, in the order that it approved them. It skips any that another city has got in first.
 - A recovery asks to keep the log in the same city. Strasbourg starts one after about 0.3 s without a heartbeat, Brussels after 0.5 s and Luxembourg after 0.7 s. A city that was merely cut off may so replace a healthy segment.
+- A mover that gives up on a proposal starts again for the city that the proposal named. If it was carrying a rival's link through, that's the rival's choice, even in a recovery.
 - A segment may be empty. A sealed segment's servers go on serving readers, and nothing is ever trimmed.
 - In a race, the two cities that don't have the log each bid within 60 ms. If the second has already followed the first one's link, its bid is for the new segment, and the log moves twice.
 - A crash hits the current sequencer, one of the current servers, or a city just after it starts a move of its own. A city's office is down along with its mover, but loses nothing.
+- A cut-off stops the packets that are sent while it lasts. Those already under way still arrive, and the machines inside the city still reach each other.
 - A crash or a bid that falls on a machine that's already down doesn't happen, so a run may show fewer than were asked for.
 - The simulator never destroys so many of a segment's servers that no majority is left, though any number may be down for a while.
-- Packets stop being lost at random a second after the period in which translations and incidents are scheduled, so even `--loss 100` finishes. A run has stalled if a simulated minute then passes with no office reading anything new.
+- Packets stop being lost at random a second after the period in which translations and incidents are scheduled, so even `--loss 100` finishes. A run has stalled if a simulated minute then passes with no office reading a new entry.

@@ -53,18 +53,27 @@ Each city's **office** reads a segment to its end before it follows the link. So
 ## What's proved
 These hold of the node code that the command runs, for any number of servers and segments, whenever nodes crash or start moves, and however packets are lost, delayed, repeated or handed to the wrong node of their segment.
 - An acknowledged translation is in the log at the position that was acknowledged, and stays there.
-- No translation has two positions.
+- No translation has two positions, and the log has none that wasn't approved.
 - Each segment starts exactly where the one before it ends.
 - A segment acknowledges nothing beyond its recorded end, before or after that end is recorded.
 - Every link that's announced for a segment is the same one, and no office follows any other.
-- What each office has read is the start of that one log, with nothing skipped.
-- A majority of a segment's servers has written all of that segment's part of the log to disk.
+- The next segment is in the same city, or in one that bid to follow that segment. So recoveries alone never move the log.
+- What each office has read is the start of that one log, with nothing skipped, and it only grows.
+- An office submits the earliest of its approvals that it hasn't yet read in the log, and no other. It drops none.
+- Whichever minority of a segment's servers is lost, one that's left has all of that segment's part of the log on disk.
+- A server or a mover that crashes keeps its disk and nothing else. A sequencer that has stopped never runs again.
 
-The proofs take it that nodes follow these rules, that the network forges nothing, and that a step's writes reach the disk before its message leaves. A server that loses its disk never comes back.
+"Everyone adopts it" is proved in two parts, neither of which says that the packets ever get through.
+- A server or a mover that hears a link records it. A server that has the link and the entries answers a reader with the rest of the entries, and then with the link. An office takes both when they reach it.
+- A run exits with 0 only if every office has adopted every link and read the whole log, and that log has every translation that an office approved. A run that stalls exits with 1.
+
+The proofs take it that nodes follow these rules, that the network forges nothing, and that a step's writes reach the disk before its message leaves. A server that loses its disk never comes back. They stop at the run's outcome and its exit code, and don't cover the printed text.
 
 ## What's only tested
-- Progress: once the trouble stops, every approved translation gets in, and every office reaches the last segment and reads it all. Nodes that did nothing would satisfy the proofs.
-- That the next segment is in a city that some mover asked for.
-- The simulator's timing and faults, the options, and the printed report.
+- Progress: once the trouble stops, every approved translation gets in, and every office reaches the last segment and reads it all, even without a minority of each segment's servers. A run that always stalled would satisfy the proofs.
+- That a bid with no rival gets the log, and how long each city waits before it starts a recovery.
+- That the simulator has the translations and the trouble that the options ask for, and when it calls a run stalled.
+- That the faults which it reports really happen, for as long as it says. A machine that's down hears and sends nothing, a crash reaches the node that it names, and nothing that's sent during a cut-off gets into or out of that city.
+- The options and the printed report, including that its events, chain and entries agree with each other.
 
-Indexes and arithmetic are checked at run time. The tests also stage particular races by hand, and audit the rules from outside on hostile and simulated networks.
+Indexes and arithmetic are checked at run time. The tests also stage particular races by hand, and audit the rules from outside on hostile and simulated networks, down to what each server's copy holds.
