@@ -41,6 +41,14 @@ test "the defaults ask for every kind of trouble" with scenarios {
   })
 }
 
+test "a race whose first packets are all lost still produces a successor" with scenarios {
+  with_tool(() => {
+    result = run_command("--translations 0 --moves 1 --crashes 0 --partitions 0 --loss 100")
+    expect result.exit_code == 0 and result.stdout.contains("Brussels bids to follow segment 0")
+    expect result.stdout.ends_with("Every office has read the same 0 entries in 2 segments.\n")
+  })
+}
+
 test "a setting that's out of range is refused" with scenarios {
   with_tool(() => {
     for arguments in ["--servers 0", "--loss 101", "--moves -1", "--seed x"] {
