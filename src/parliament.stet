@@ -144,6 +144,14 @@ pub spec fn Parliament.has_converged(self) -> Bool {
   }
 }
 
+// The last segment can take translations, and no city is partway through closing it.
+pub spec fn Parliament.is_at_rest(self) -> Bool {
+  @segments.last() is some(last)
+    and last.sequencer is not none
+    and (every server in last.servers { server.promised is none and server.link is none })
+    and every mover in last.movers { mover.phase is not :sealing(_, _) | :proposing(_, _) }
+}
+
 pub fn Parliament.is_caught_up(self) -> Bool {
   claim result == @has_converged()
 

@@ -68,6 +68,7 @@ const stall_limit = 1m
 // Runs until every office has read every translation. `watch` sees each packet as it's sent.
 pub fn run(settings: Settings, watch: fn(Duration, Packet)) -> Outcome {
   claim if result.is_settled { result.parliament.has_converged() }
+  claim if result.is_settled { result.parliament.is_at_rest() }
 
   var simulation = Simulation(settings)
   simulation.run_to_end(watch)

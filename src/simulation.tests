@@ -28,6 +28,19 @@ fn audited(settings: Settings) -> Outcome {
       or outcome.events.any(((_, event)) => event == :move_requested(link.home, number))
   }
 
+  // A segment that a city has set out to close gets a successor, unless that city then crashes.
+  var unanswered = Set<City>()
+  for (_, event) in outcome.events {
+    match event {
+      :move_requested(city, segment) | :timed_out(city, segment) => {
+        if segment == outcome.parliament.chain.size { unanswered.add(city) }
+      }
+      :city_crashed(city, _) => unanswered.swap_remove(city)
+      else => {}
+    }
+  }
+
+  expect unanswered.is_empty()
   outcome
 }
 
@@ -59,6 +72,17 @@ test "every run keeps the rules and settles" {
       servers,
       loss,
     })
+  }
+}
+
+type Few = Int where 0 <= it <= 4
+
+// With little to translate, there's no backlog to keep a run going until its moves are over.
+test "a short run keeps the rules and settles" (seed: Int, moves: Few, crashes: Few, spares: Few) {
+  for translations in [0, 2] {
+    for loss in [0, 50, 75, 100] {
+      _ = audited(Settings { seed, translations, moves, crashes, servers: spares + 1, loss })
+    }
   }
 }
 
