@@ -65,13 +65,13 @@ These hold of the node code that the command runs, for any number of servers and
 
 "Everyone adopts it" is proved in two parts, neither of which says that the packets ever get through.
 - A server or a mover that hears a link records it. A server that has the link and the entries answers a reader with the rest of the entries, and then with the link. An office takes both when they reach it.
-- A run exits with 0 only if every office has adopted every link and read the whole log, and that log has every translation that an office approved. A run that stalls exits with 1.
+- A run exits with 0 only if every office has adopted every link and read the whole log, and that log has every translation that an office approved. The last segment then has a running sequencer and no sealed server, and no city is partway through closing it. A run that stalls exits with 1.
 
 The proofs take it that nodes follow these rules, that the network forges nothing, and that a step's writes reach the disk before its message leaves. A server that loses its disk never comes back. They stop at the run's outcome and its exit code, and don't cover the printed text.
 
 ## What's only tested
 - Progress: once the trouble stops, every approved translation gets in, and every office reaches the last segment and reads it all, even without a minority of each segment's servers. A run that always stalled would satisfy the proofs.
-- That a bid with no rival gets the log, and how long each city waits before it starts a recovery.
+- That a segment gets a successor once a city sets out to close it, unless that city crashes. That a bid with no rival gets the log, and how long each city waits before it starts a recovery.
 - That the simulator has the translations and the trouble that the options ask for, and when it calls a run stalled.
 - That the faults which it reports really happen, for as long as it says. A machine that's down hears and sends nothing, a crash reaches the node that it names, and nothing that's sent during a cut-off gets into or out of that city.
 - The options and the printed report, including that its events, chain and entries agree with each other.

@@ -43,8 +43,11 @@ pub fn Segment.new(home: City, start: Size, server_count: Size) -> Segment {
   }
 }
 
-pub fn Segment.is_open(self) -> Bool {
-  @sequencer is not none and @servers.all(server => not server.is_sealed())
+// A move is under way from when it begins, even if no server has heard of it yet.
+pub fn Segment.is_undisturbed(self) -> Bool {
+  @sequencer is not none
+    and @servers.all(server => not server.is_sealed())
+    and @movers.all(mover => mover.phase is :watching)
 }
 
 pub fn Segment.step(edit self, step: Step) -> Message? {

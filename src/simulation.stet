@@ -118,7 +118,7 @@ fn Simulation.schedule_within(edit self, span: Duration, task: Task) {
 
 fn Simulation.is_settled(self) -> Bool {
   @now >= @calm_at
-    and @parliament.segments[@parliament.chain.size].is_open()
+    and @parliament.segments[@parliament.chain.size].is_undisturbed()
     and @parliament.is_caught_up()
 }
 
