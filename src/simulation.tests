@@ -153,6 +153,36 @@ test "a run has stalled a minute after the trouble ends, or after an office last
   expect not simulation.is_settled() and ends_at <= simulation.now < ends_at + 1s
 }
 
+// Luxembourg is cut off while Strasbourg closes this many empty segments. No server hears the
+// links, so Luxembourg has to find each one again by a recovery of its own.
+fn with_a_straggler(segments: Size) -> Simulation {
+  var simulation = Simulation(Settings { ..quiet, translations: 0 })
+  edit parliament = simulation.parliament
+  for _ in 0..segments {
+    parliament.request_move(:strasbourg)
+    while parliament.in_flight.keys().min() is some(ticket) {
+      message = parliament.in_flight[ticket].message
+      for node in message.recipients(parliament.server_count) {
+        is_lost = node == :city(:luxembourg) or (node is :server(_) and message is :linked(_))
+        if not is_lost { parliament.deliver(ticket, node) }
+      }
+
+      parliament.discard(ticket)
+    }
+  }
+
+  simulation.next_to_post = simulation.parliament.next_ticket
+  simulation.sequencers = [segments]
+  simulation
+}
+
+test "an office that takes over a minute to follow the chain hasn't stalled" {
+  var simulation = with_a_straggler(100)
+  simulation.run_to_end((_, _) => {})
+  expect simulation.parliament.offices.map(office => office.segment()) == [100, 100, 100]
+  expect simulation.is_settled() and simulation.now > 70s
+}
+
 test "a run hasn't settled while its last segment is sealed, or has no sequencer" {
   var simulation = Simulation(quiet)
   simulation.run_to_end((_, _) => {})

@@ -28,3 +28,7 @@ awk '
   }
   $5 == "document" && ($1 < first[$3] || $1 >= after[$3] || $4 != home[$3]) { bad = 1 }
   END { exit bad || end != 50000 || segments != links + 1 || links < 1000 }' out
+
+# Two offices fall so far behind that following the links takes them over a simulated minute.
+"$PROGRAM" --seed 3 --translations 0 --moves 200000 --servers 2 --loss 87 > out
+grep -q '^Every office has read the same 0 entries' out
