@@ -183,6 +183,29 @@ test "an office that takes over a minute to follow the chain hasn't stalled" {
   expect simulation.is_settled() and simulation.now > 70s
 }
 
+type Second = Int where 1 <= it < 60
+
+test "any step towards catching up puts off a stall by a minute" (back: Second, has_entries: Bool) {
+  var simulation = if has_entries { Simulation(quiet) } else { with_a_straggler(1) }
+  returns_at = 1s * back
+  simulation.outages.take_down(:city(:luxembourg), until: returns_at)
+
+  // Brussels never gets this in, so the run can't settle.
+  simulation.parliament.approve(:brussels, nth_translation(99))
+  simulation.outages.take_down(:city(:brussels), until: 24h)
+  simulation.run_to_end((_, _) => {})
+  expect not simulation.is_settled() and returns_at + 1m < simulation.now <= returns_at + 61s
+}
+
+test "a run that only makes new segments after the trouble ends has stalled" {
+  var simulation = Simulation(Settings { ..quiet, translations: 0 })
+  simulation.outages.take_down(:city(:brussels), until: 24h)
+  for second in 0..120 { simulation.schedule(1s * second, :request_move(:strasbourg)) }
+  simulation.run_to_end((_, _) => {})
+  expect not simulation.is_settled() and simulation.now == 61s
+  expect simulation.parliament.chain.size == 61
+}
+
 test "a run hasn't settled while its last segment is sealed, or has no sequencer" {
   var simulation = Simulation(quiet)
   simulation.run_to_end((_, _) => {})
