@@ -26,4 +26,4 @@
 - A cut-off stops the packets that are sent while it lasts. Those already under way still arrive, and the machines inside the city still reach each other.
 - A crash or a bid that falls on a machine that's already down doesn't happen, so a run may show fewer than were asked for.
 - The simulator never destroys so many of a segment's servers that no majority is left, though any number may be down for a while.
-- Packets stop being lost at random a second after the period in which translations and incidents are scheduled, so even `--loss 100` finishes. A run has stalled if a simulated minute then passes with no office reading a new entry.
+- Packets stop being lost at random a second after the period in which translations and incidents are scheduled, so even `--loss 100` finishes. A run has stalled if a simulated minute then passes with no office reading a new entry, or adopting a link that was made before then.

@@ -122,13 +122,16 @@ fn Simulation.is_settled(self) -> Bool {
     and @parliament.is_caught_up()
 }
 
-// Stops once the run has settled or stalled.
+// Stops once the run has settled or stalled. Reading an entry is progress, and so is adopting a
+// link from the time of the trouble. Later links don't count, since a bug could make them for ever.
 fn Simulation.run_to_end(edit self, watch: fn(Duration, Packet)) {
-  var progress = 0, progress_at = 0s
+  var progress = 0, progress_at = 0s, early_links = 0
   while not @is_settled() and @now < max(progress_at, @calm_at) + stall_limit {
     @run_one_tick(watch)
-    entries_read = @parliament.offices.sum(office => office.log.size)
-    if entries_read > progress { (progress, progress_at) = (entries_read, @now) }
+    if @now <= @calm_at { early_links = @parliament.chain.size }
+    reached =
+      @parliament.offices.sum(office => office.log.size + min(office.chain.size, early_links))
+    if reached > progress { (progress, progress_at) = (reached, @now) }
   }
 }
 
