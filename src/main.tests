@@ -49,6 +49,16 @@ test "a race whose first packets are all lost still produces a successor" with s
   })
 }
 
+test "a move that starts again isn't called a recovery" with scenarios {
+  with_tool(() => {
+    arguments = "--seed 98 --moves 1 --crashes 0 --partitions 0 --loss 60"
+    expect run_command(arguments).stdout.lines()[6..8] == [
+      "  0.900s  Luxembourg times out, and renews Luxembourg's bid to follow segment 0",
+      "  1.222s  segment 0 ends with 1 entry, and the next is in Luxembourg",
+    ]
+  })
+}
+
 test "a setting that's out of range is refused" with scenarios {
   with_tool(() => {
     for arguments in ["--servers 0", "--loss 101", "--moves -1", "--seed x"] {
