@@ -133,6 +133,32 @@ test "whoever brought a link about is told before it" {
   }
 }
 
+// Where the events say that the city was trying to put the next segment, at the given time.
+fn Outcome.reported_aim(self, city: City, segment: Size, now: Duration) -> City? {
+  var aim: City? = none
+  for (at, event) in @events {
+    if at >= now { break }
+    if event == :move_requested(city, segment) { aim = city }
+    if event == :timed_out(city, segment) { aim = @parliament.segments[segment].home }
+  }
+
+  aim
+}
+
+test "a city that proposes a new link asks for the home that the events said it would" {
+  var first_proposed = Map<(Size, Link), (City, Duration)>()
+  settings = Settings { seed: each(0..10), translations: 500, moves: 200, loss: 60 }
+  outcome = run(settings, (at, packet) => {
+    if packet.message is :propose(proposal) {
+      _ = first_proposed.get_or_insert((packet.segment, proposal.link), (proposal.ballot.city, at))
+    }
+  })
+
+  for (segment, link), (city, at) in first_proposed {
+    expect outcome.reported_aim(city, segment, at) == link.home
+  }
+}
+
 test "a run waits for an office that has missed a link" {
   var simulation = Simulation(Settings { ..quiet, translations: 0 })
   simulation.network.cut_off(:luxembourg, until: 3s)
