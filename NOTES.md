@@ -19,7 +19,7 @@
 - A translation is a document's number and a language. Approving the same one again, in any city, adds nothing.
 - An office submits one translation at a time, in the order that it approved them. It skips any that another city has got in first.
 - A recovery asks to keep the log in the same city. Strasbourg starts one after about 0.3 s without a heartbeat, Brussels after 0.5 s and Luxembourg after 0.7 s. A city that was merely cut off may so replace a healthy segment.
-- A mover that gives up on a proposal starts again for the city that the proposal named. If it was carrying a rival's link through, that's the rival's choice, even in a recovery.
+- A mover that gives up on a proposal starts again for the city that the proposal named. If it was carrying a rival's link through, that's the rival's choice, even in a recovery. The events call the new attempt a recovery only if it asks to keep the log where it is.
 - A segment may be empty. A sealed segment's servers go on serving readers, and nothing is ever trimmed.
 - In a race, the two cities that don't have the log each bid within 60 ms. If the second has already followed the first one's link, its bid is for the new segment, and the log moves twice.
 - A crash hits the current sequencer, one of the current servers, or a city just after it starts a move of its own. A city's office is down along with its mover, but loses nothing.

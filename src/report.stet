@@ -32,6 +32,8 @@ fn describe_event(event: Event) -> Text {
   match event {
     :move_requested(city, segment) => "{city.title} bids to follow segment {segment}"
     :timed_out(city, segment) => "{city.title} times out, and tries to recover segment {segment}"
+    :bid_renewed(city, segment, bidder) =>
+      "{city.title} times out, and renews {bidder.title}'s bid to follow segment {segment}"
     :linked(segment, link) =>
       "segment {segment} ends with {entries(link.length)}, and the next is in {link.home.title}"
     :sequencer_crashed(segment) => "the sequencer of segment {segment} crashes"

@@ -28,6 +28,11 @@ test "a stalled run says so" {
   )
 }
 
+test "a renewed bid names both the mover and the bidder" {
+  expect describe_event(:bid_renewed(:brussels, 4, :luxembourg))
+    == "Brussels times out, and renews Luxembourg's bid to follow segment 4"
+}
+
 test describe_event {
   :server_crashed(4, 2, 300ms)    => "server 2 of segment 4 crashes, and is down for 300ms"
   :server_destroyed(4, 2)         => "server 2 of segment 4 is lost for good"

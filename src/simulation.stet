@@ -1,6 +1,7 @@
 // Runs a parliament on a simulated clock and network. The same settings always give the same run.
 import cli
 import random
+import ./mover { Mover }
 import ./network { Network, Percent }
 import ./outages { Outages }
 import ./parliament { Packet, Parliament, Ticket }
@@ -23,7 +24,8 @@ Settings is cli.Cli
 // What's worth telling of a run.
 pub type Event =
   | move_requested(City, segment: Size)
-  | timed_out(City, segment: Size)  // The city tired of waiting, and began a move by itself.
+  | timed_out(City, segment: Size)  // The city tired of waiting, and began a recovery.
+  | bid_renewed(City, segment: Size, bidder: City)  // It gave up on a proposal to move the log.
   | linked(segment: Size, Link)
   | sequencer_crashed(segment: Size)
   | server_crashed(segment: Size, Seat, downtime: Duration)
@@ -155,13 +157,20 @@ fn Simulation.run_one_tick(edit self, watch: fn(Duration, Packet)) {
 fn Simulation.tick_city(edit self, city: City) {
   if not @outages.is_up(:city(city), @now) { return }
   segment = @parliament.offices[Int(city)].segment()
-  round = @round_of(segment, city)
+  round = @mover(segment, city).ballot.round
   @parliament.tick_city(city)
-  if @round_of(segment, city) > round { @note(:timed_out(city, segment)) }
+  mover = @mover(segment, city)
+  if mover.ballot.round == round { return }
+  :sealing(destination, _) = mover.phase else panic("a new attempt begins with a seal")
+  if destination == mover.home {
+    @note(:timed_out(city, segment))
+  } else {
+    @note(:bid_renewed(city, segment, destination))
+  }
 }
 
-fn Simulation.round_of(self, segment: Size, city: City) -> Size {
-  @parliament.segments[segment].movers[Int(city)].ballot.round
+fn Simulation.mover(self, segment: Size, city: City) -> read Mover {
+  @parliament.segments[segment].movers[Int(city)]
 }
 
 fn Simulation.perform(edit self, task: Task) {

@@ -32,8 +32,8 @@ fn audited(settings: Settings) -> Outcome {
   var unanswered = Set<City>()
   for (_, event) in outcome.events {
     match event {
-      :move_requested(city, segment) | :timed_out(city, segment) => {
-        if segment == outcome.parliament.chain.size { unanswered.add(city) }
+      :move_requested(city, number) | :timed_out(city, number) | :bid_renewed(city, number, _) => {
+        if number == outcome.parliament.chain.size { unanswered.add(city) }
       }
       :city_crashed(city, _) => unanswered.swap_remove(city)
       else => {}
@@ -140,6 +140,9 @@ fn Outcome.reported_aim(self, city: City, segment: Size, now: Duration) -> City?
     if at >= now { break }
     if event == :move_requested(city, segment) { aim = city }
     if event == :timed_out(city, segment) { aim = @parliament.segments[segment].home }
+    if event is :bid_renewed(who, number, bidder) and who == city and number == segment {
+      aim = bidder
+    }
   }
 
   aim
