@@ -456,6 +456,17 @@ test "a crash or a bid that falls on a machine that's down doesn't happen" {
   expect simulation.events == events and simulation.parliament.next_ticket == next_ticket
 }
 
+test "a crash that falls on a city that's down doesn't hit it when it comes back" {
+  var simulation = after_a_move(1)
+  for city in City.all {
+    simulation.outages.take_down(:city(city), until: simulation.now + 1ms)
+  }
+
+  for _ in 0..20 { simulation.perform(:crash_something) }
+  simulation.run_to_end((_, _) => {})
+  expect not simulation.events.any(((_, event)) => event is :city_crashed(_, _))
+}
+
 test "with every packet lost, no server hears anything until a second after the last incident" {
   var first_answer: Duration? = none
 
