@@ -444,6 +444,14 @@ test "a crash hits the sequencer, a server, or a city that has just bid" {
   expect hits.size == 7
 }
 
+test "however many crashes overlap, a city crashes only within 50 ms of its own bid" {
+  var bid_at = Map<City, Duration>()
+  for (at, event) in run(Settings { seed: each(0..4), crashes: 500 }, (_, _) => {}).events {
+    if event is :move_requested(city, _) { bid_at[city] = at }
+    if event is :city_crashed(city, _) { expect at <= bid_at[city] + 50ms }
+  }
+}
+
 test "a crash or a bid that falls on a machine that's down doesn't happen" {
   var simulation = after_a_move(1)
   simulation.crash_sequencer(1)
