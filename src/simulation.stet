@@ -216,6 +216,7 @@ fn Simulation.crash_something(edit self) {
     else => {
       // A mover only has something to lose in the middle of a move.
       city = @any_city()
+      if not @outages.is_up(:city(city), @now) { return }
       @request_move(city)
       @schedule_within(50ms, :crash_city(city))
     }
