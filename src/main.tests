@@ -68,6 +68,12 @@ test "a setting that's out of range is refused" with scenarios {
   })
 }
 
+test "--help gives one lower limit for --servers" with scenarios {
+  with_tool(() => {
+    expect run_command("--help").stdout.contains("each segment has (at least 1) (3 by default)\n")
+  })
+}
+
 test "the example in README.md" with scenarios {
   stdout = """
     Events
