@@ -7,7 +7,8 @@ import ./outages { Outages }
 import ./parliament { Packet, Parliament, Ticket }
 import ./protocol { City, Language, Link, Node, Seat, Translation }
 
-pub type ServerCount = Size where it >= 1
+// A Size that isn't 0. It's spelled out, or --help would print the limits of both types.
+pub type ServerCount = Int where 1 <= it <= 1 << 56
 
 pub data Settings {
   seed: Int = 1,             // picks the run
