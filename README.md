@@ -58,6 +58,7 @@ These hold of the node code that the command runs, for any number of servers and
 - A segment acknowledges nothing beyond its recorded end, before or after that end is recorded.
 - Every link that's announced for a segment is the same one, and no office follows any other.
 - The next segment is in the same city, or in one that bid to follow that segment. So recoveries alone never move the log.
+- Bids and approvals come only from the simulator, and each counts for just the city that it names. No timeout, packet or crash leads a node to make one.
 - What each office has read is the start of that one log, with nothing skipped, and it only grows.
 - An office submits the earliest of its approvals that it hasn't yet read in the log, and no other. It drops none.
 - Whichever minority of a segment's servers is lost, one that's left has all of that segment's part of the log on disk.

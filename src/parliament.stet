@@ -131,6 +131,14 @@ pub fn Parliament.new(server_count: Size) -> Parliament {
 
 pub fn Parliament.approve(edit self, city: City, translation: Translation) {
   claim was_approved(translation, @offices)
+  claim every index, before in old @offices {
+    @offices[index].approved
+      == if index == Int(city) and not before.log.has(translation) {
+        before.approved + [translation]
+      } else {
+        before.approved
+      }
+  }
 
   @offices[Int(city)].approve(translation)
 }
@@ -161,6 +169,15 @@ pub fn Parliament.is_caught_up(self) -> Bool {
 
 // The city tries to close the latest segment that it knows of, and bring the log to itself.
 pub fn Parliament.request_move(edit self, city: City) {
+  // It bids for no other city, and for no other segment.
+  claim every number, before in old @segments {
+    every bidder: City {
+      @segments[number].past.bidders.has(bidder)
+        == (before.past.bidders.has(bidder)
+          or (bidder == city and number == @offices[Int(city)].segment()))
+    }
+  }
+
   segment = @offices[Int(city)].segment()
   @segments[segment].record_bid(city)
   @step(segment, :city(city), :begin_move(city, city))
@@ -203,6 +220,9 @@ fn Parliament.step(edit self, segment: Size, sender: Node, step: Step) {
   }
 
   claim every number, before in old @segments { before.past.leads_to(@segments[number].past) }
+  claim every number, before in old @segments {
+    identical(@segments[number].past.bidders, before.past.bidders)
+  }
 
   message = @segments[segment].step(step) else return
   if segment == @chain.size {

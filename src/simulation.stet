@@ -3,9 +3,11 @@ import cli
 import random
 import ./mover { Mover }
 import ./network { Network, Percent }
+import ./office { Office }
 import ./outages { Outages }
 import ./parliament { Packet, Parliament, Ticket }
 import ./protocol { City, Language, Link, Node, Seat, Translation }
+import ./segment { Segment }
 
 // A Size that isn't 0. It's spelled out, or --help would print the limits of both types.
 pub type ServerCount = Int where 1 <= it <= 1 << 56
@@ -72,6 +74,10 @@ const stall_limit = 1m
 pub fn run(settings: Settings, watch: fn(Duration, Packet)) -> Outcome {
   claim if result.is_settled { result.parliament.has_converged() }
   claim if result.is_settled { result.parliament.is_at_rest() }
+
+  // No timeout, packet or crash makes a node bid for the log or approve a translation by itself.
+  claim never uses Segment.record_bid except [Simulation.request_move]
+  claim never uses Office.approve except [Simulation.approve]
 
   var simulation = Simulation(settings)
   simulation.run_to_end(watch)
@@ -176,10 +182,7 @@ fn Simulation.mover(self, segment: Size, city: City) -> read Mover {
 
 fn Simulation.perform(edit self, task: Task) {
   match task {
-    :approve(translation) => {
-      city = @any_city()
-      @parliament.approve(city, translation)
-    }
+    :approve(translation) => @approve(translation)
     :race => @start_race()
     :request_move(city) => @request_move(city)
     :crash_something => @crash_something()
@@ -193,6 +196,11 @@ fn Simulation.perform(edit self, task: Task) {
 fn Simulation.any_city(edit self) -> City { City.all[@rng.below(City.all.size)] }
 
 fn Simulation.note(edit self, event: Event) { @events.push((@now, event)) }
+
+fn Simulation.approve(edit self, translation: Translation) {
+  city = @any_city()
+  @parliament.approve(city, translation)
+}
 
 fn Simulation.start_race(edit self) {
   home = @parliament.segments[@parliament.chain.size].home
