@@ -250,6 +250,14 @@ fn Parliament.tell_office(edit self, city: City, packet: Packet) -> Bool {
 }
 
 fn Parliament.send_requests(edit self, city: City) {
+  // It sends just what the office asks for, about the segment that the office has reached.
+  spec office = (old @offices)[Int(city)]
+  claim @next_ticket == old @next_ticket + office.requests().size
+  claim every index, message in office.requests() {
+    @in_flight.get(old @next_ticket + index)
+      == Packet { segment: office.segment(), sender: :city(city), message }
+  }
+
   segment = @offices[Int(city)].segment()
   for message in @offices[Int(city)].requests() {
     @segments[segment].record_request(message)

@@ -79,6 +79,9 @@ pub fn run(settings: Settings, watch: fn(Duration, Packet)) -> Outcome {
   claim never uses Segment.record_bid except [Simulation.request_move]
   claim never uses Office.approve except [Simulation.approve]
 
+  // There's no other way to submit a translation.
+  claim never uses Segment.record_request except [Parliament.send_requests]
+
   var simulation = Simulation(settings)
   simulation.run_to_end(watch)
   is_settled = simulation.is_settled()
