@@ -23,6 +23,7 @@ fn audited(settings: Settings) -> Outcome {
   }
 
   segments = outcome.parliament.segments
+  expect segments.all(segment => segment.servers.size == settings.servers)
   for number, link in outcome.parliament.chain {
     expect link.home == segments[number].home
       or outcome.events.any(((_, event)) => event == :move_requested(link.home, number))
