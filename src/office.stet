@@ -58,7 +58,7 @@ pub fn Office.requests(self) -> List<Message> {
   }
 
   var requests: List<Message> = [:read(@city, @log.size - @start)]
-  if @pending.first() is some(next) and not @logged.has(next) { requests.push(:submit(next)) }
+  if @pending.first() is some(next) { requests.push(:submit(next)) }
   requests
 }
 
