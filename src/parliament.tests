@@ -201,30 +201,36 @@ test "a hostile network breaks no rule" {
   expect links >= 80 and entries >= 80
 }
 
+fn expect_recovery_after_meddling(server_count: Size, seed: Int) {
+  var rng = random.new(seed), audit = Audit()
+  var parliament = after_meddling(server_count, edit rng, edit audit)
+  approved =
+    Set.of(parliament.offices.flat_map(office => office.log + office.pending.map(each => each)))
+  var seats = List.filled_by(server_count, seat => Node.server(seat))
+  rng.shuffle(edit seats)
+  lost = seats[..(server_count - 1) / 2]
+
+  for ticket in parliament.in_flight.keys() { parliament.discard(ticket) }
+  for _ in 0..60 {
+    for segment in 0..parliament.segments.size { parliament.tick_sequencer(segment) }
+    for city in City.all { parliament.tick_city(city) }
+    parliament.flush((packet, node) => {
+      audit.observe(packet)
+      not lost.has(node)
+    })
+  }
+
+  audit.check(parliament)
+  for office in parliament.offices {
+    expect office.chain == parliament.chain and Set.of(office.log) == approved
+  }
+}
+
 test "after a hostile network, everyone catches up without a minority of each segment's servers" {
   server_count = each(1..=5)
-  for seed in 40..60 {
-    var rng = random.new(seed), audit = Audit()
-    var parliament = after_meddling(server_count, edit rng, edit audit)
-    approved =
-      Set.of(parliament.offices.flat_map(office => office.log + office.pending.map(each => each)))
-    var seats = List.filled_by(server_count, seat => Node.server(seat))
-    rng.shuffle(edit seats)
-    lost = seats[..(server_count - 1) / 2]
+  for seed in 40..60 { expect_recovery_after_meddling(server_count, seed) }
+}
 
-    for ticket in parliament.in_flight.keys() { parliament.discard(ticket) }
-    for _ in 0..60 {
-      for segment in 0..parliament.segments.size { parliament.tick_sequencer(segment) }
-      for city in City.all { parliament.tick_city(city) }
-      parliament.flush((packet, node) => {
-        audit.observe(packet)
-        not lost.has(node)
-      })
-    }
-
-    audit.check(parliament)
-    for office in parliament.offices {
-      expect office.chain == parliament.chain and Set.of(office.log) == approved
-    }
-  }
+test "everyone catches up after any hostile network" (seed: Int) {
+  for server_count in 1..=5 { expect_recovery_after_meddling(server_count, seed) }
 }
