@@ -29,7 +29,7 @@ A parliament's log of approved translations moves between Strasbourg, Brussels a
 
     Every office has read the same 6 entries in 3 segments.
 
-The same options always give the same run. `--servers` sets the size of each cluster, `--loss` the percentage of packets lost, and `--packets` prints all the traffic. `--help` has the defaults. The exit code is 2 for a bad option, and 1 if the run stalls, which would be a bug. A million translations in 36,000 segments take about 10 seconds and 430 MB.
+The same options always give the same run. `--servers` sets the size of each cluster, `--loss` the percentage of packets lost, and `--packets` prints all the traffic. `--help` has the defaults. The exit code is 2 for a bad option, and 1 if the run stalls, which would be a bug. A million translations in 36,000 segments take about 10 seconds and 430 MB. Traffic grows with the square of `--servers`, since every peer answers a server that's catching up: 1,000 servers take about 3 seconds, and 2,000 about 20.
 
 ## How it works
 A segment's **sequencer** orders translations, and acknowledges each once a majority of the segment's **servers** holds it. It has no disk, and never restarts.
@@ -68,7 +68,7 @@ These hold of the node code that the command runs, for any number of servers and
 - A server or a mover that hears a link records it. A server that has the link and the entries answers a reader with the rest of the entries, and then with the link. An office takes both when they reach it.
 - A run exits with 0 only if every office has adopted every link and read the whole log, and that log has every translation that an office approved. The last segment then has a running sequencer and no sealed server, and no city is partway through closing it. A run that stalls exits with 1.
 
-The proofs take it that nodes follow these rules, that the network forges nothing, and that a step's writes reach the disk before its message leaves. A server that loses its disk never comes back. They stop at the run's outcome and its exit code, and don't cover the printed text.
+The proofs take it that nodes follow these rules, that the network forges nothing, and that a step's writes reach the disk before its message leaves. A server that loses its disk never comes back. A segment's machines start once, blank, when the link to it is first announced. They stop at the run's outcome and its exit code, and don't cover the printed text.
 
 ## What's only tested
 - Progress: once the trouble stops, every approved translation gets in, and every office reaches the last segment and reads it all, even without a minority of each segment's servers. A run that always stalled would satisfy the proofs.
