@@ -29,4 +29,4 @@
 - The machines inside a city that's cut off still reach each other.
 - A crash or a bid that falls on a machine that's already down doesn't happen, so a run may show fewer than were asked for.
 - The simulator never destroys so many of a segment's servers that no majority is left, though any number may be down for a while.
-- Packets stop being lost at random a second after the period in which translations and incidents are scheduled, so even `--loss 100` finishes. A run has stalled if a simulated minute then passes with no office reading a new entry, or adopting a link that was made before then.
+- Packets stop being lost at random a second after the period in which translations and incidents are scheduled, so even `--loss 100` finishes. A run has stalled if a simulated minute then passes with no office reading a new entry, or adopting a link that was made before the losses stopped.

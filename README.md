@@ -68,7 +68,7 @@ These hold of the node code that the command runs, for any number of servers and
 - A server or a mover that hears a link records it. A server that has the link and the entries answers a reader with the rest of the entries, and then with the link. An office takes both when they reach it.
 - A run exits with 0 only if every office has adopted every link and read the whole log, and that log has every translation that an office approved. The last segment then has a running sequencer and no sealed server, and no city is partway through closing it. A run that stalls exits with 1.
 
-The proofs take it that nodes follow these rules, that the network forges nothing, and that a step's writes reach the disk before its message leaves. A server that loses its disk never comes back. A segment's machines start once, blank, when the link to it is first announced. They stop at the run's outcome and its exit code, and don't cover the printed text.
+The proofs take it that nodes follow these rules, that the network forges nothing, and that a step's writes reach the disk before its message leaves. A server that loses its disk never comes back. A segment's machines start once, blank, when the link to it is first announced. The proofs stop at the run's outcome and its exit code, and don't cover the printed text.
 
 ## What's only tested
 - Progress: once the trouble stops, every approved translation gets in, and every office reaches the last segment and reads it all, even without a minority of each segment's servers. A run that always stalled would satisfy the proofs.
