@@ -7,6 +7,7 @@ import ./simulation { Settings }
 data Options {
   settings: Settings,
   packets: Bool,  // also print every packet as it's sent
+  brief: Bool,    // leave out the events
 }
 
 Options is cli.Cli
@@ -22,6 +23,6 @@ fn main() -> u8 {
     Console.print(report.describe_packet(at, packet))
   })
 
-  Console.print(report.describe(outcome))
+  Console.print(report.describe(outcome, is_brief: options.brief))
   if outcome.is_settled { 0 } else { 1 }
 }

@@ -33,6 +33,14 @@ test "--packets adds the traffic, and doesn't change the run" with scenarios {
   })
 }
 
+test "--brief leaves out the events, and doesn't change the run" with scenarios {
+  with_tool(() => {
+    (events, some(stdout)) = run_command("").stdout.cut_text("\n\n") else panic("no sections")
+    expect events.starts_with("Events\n") and stdout.starts_with("Chain\n")
+    expect run_command("--brief") == CommandResult { stdout }
+  })
+}
+
 test "the defaults ask for every kind of trouble" with scenarios {
   with_tool(() => {
     expect run_command("") == run_command(

@@ -8,13 +8,13 @@ import ./simulation { Event, Outcome }
 type Span { home: City, start: Size, end: Size, is_sealed: Bool }
 
 // The chain and the entries are what an office has read, and not the simulator's own record.
-pub fn describe(outcome: Outcome) -> Text {
+pub fn describe(outcome: Outcome, is_brief: Bool = false) -> Text {
   reader = outcome.parliament.offices[0]
-  events = outcome.events.map(((at, event)) => "{timestamp(at)}  {describe_event(event)}")
-  section("Events", events)
-    + section("Chain", chain_lines(reader))
-    + section("Entries", entry_lines(reader))
-    + verdict(outcome)
+  var text = ""
+  if not is_brief { text += section("Events", event_lines(outcome)) }
+  text += section("Chain", chain_lines(reader))
+  text += section("Entries", entry_lines(reader))
+  text + verdict(outcome)
 }
 
 pub fn describe_packet(at: Duration, packet: Packet) -> Text {
@@ -26,6 +26,10 @@ fn timestamp(at: Duration) -> Text { "{at.float_seconds().to_fixed(3)}s" }
 fn section(title: Str, lines: [Text]) -> Text {
   body = if lines.is_empty() { "none" } else { lines.join("\n  ") }
   "{title}\n  {body}\n\n"
+}
+
+fn event_lines(outcome: Outcome) -> List<Text> {
+  outcome.events.map(((at, event)) => "{timestamp(at)}  {describe_event(event)}")
 }
 
 fn describe_event(event: Event) -> Text {
