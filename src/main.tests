@@ -1,5 +1,5 @@
 // These tests run the real main on a simulated machine.
-import server/scenarios { CommandResult, run_command }
+import server/scenarios { CommandResult, run_command, write_file }
 
 fn with_tool(scene: fn()) { scenarios.run(main, autostart: false, scene) }
 
@@ -111,5 +111,74 @@ test "the example in README.md" with scenarios {
   with_tool(() => {
     expect run_command("--seed 5 --translations 6 --moves 1 --crashes 1 --partitions 0")
       == CommandResult { stdout }
+  })
+}
+
+fn run_plan(plan: [u8], arguments: Str) -> CommandResult {
+  write_file("plan.txt", plan)
+  run_command("--plan plan.txt {arguments}")
+}
+
+test "a plan's faults hit the newest segment" with scenarios {
+  plan = """
+    1 lose server 0
+    1.5 lose server 1
+    2 approve Brussels 1 French
+    3 crash server 2 2.5
+    4 approve Luxembourg 1 German
+    7 crash sequencer
+    9 approve Strasbourg 1 Italian
+    10 bid Luxembourg
+    """
+  stdout = """
+    Chain
+      segment 0  Strasbourg  sealed  positions 0-1
+      segment 1  Strasbourg  sealed  position 2
+      segment 2  Luxembourg  open    empty
+
+    Entries
+      0  segment 0  Strasbourg  document 1 in French
+      1  segment 0  Strasbourg  document 1 in German
+      2  segment 1  Strasbourg  document 1 in Italian
+
+    Every office has read the same 3 entries in 3 segments.
+
+    """
+  with_tool(() => {
+    expect run_plan(plan, "--loss 0 --brief") == CommandResult { stdout }
+  })
+}
+
+test "a bad line runs nothing, and the first is named" with scenarios {
+  plan = "# Servers count from 0.\n1 crash server 2 1\n\n5 crash server 3 1\n2 sit Paris\n"
+  stderr = "homes: line 4 of the plan: there's no such server (they count from 0)\n"
+  with_tool(() => {
+    expect run_plan(plan, "--servers 3") == CommandResult { exit_code: 2, stderr }
+    expect run_plan(plan, "--servers 4 --packets").stderr.starts_with("homes: line 5 of")
+  })
+}
+
+test "a plan that can't be read runs nothing" with scenarios {
+  with_tool(() => {
+    for path in ["missing.txt", "."] {
+      result = run_command("--plan {path}")
+      expect result.exit_code == 2 and result.stdout == ""
+      expect result.stderr.starts_with("homes: can't read the plan: ")
+    }
+  })
+}
+
+test "a plan may have a byte-order mark, CR LF, and any bytes in a comment" with scenarios {
+  with_tool(() => {
+    plan = concat([[0xef, 0xbb, 0xbf], "1 bid Brussels\r\n# caf", [0xe9], "\r\n"])
+    expect run_plan(plan, "") == run_plan("1 bid Brussels", "")
+    expect run_plan(concat([plan, "2 bid ", [0xe9]]), "").stderr.starts_with("homes: line 3 of")
+  })
+}
+
+test "with a plan, there's only the random trouble that's asked for" with scenarios {
+  with_tool(() => {
+    expect run_plan("", "") == run_command("--translations 0 --moves 0 --crashes 0 --partitions 0")
+    expect run_plan("", "--translations 24 --moves 2 --crashes 3 --partitions 1") == run_command("")
   })
 }

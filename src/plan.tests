@@ -1,10 +1,6 @@
-import ./samples { french }
+import ./samples { french, plan_of }
 
-fn parsed(text: Str) -> Plan {
-  Plan.parse(text.lines().map(line => Text(line)), server_count: 3)
-}
-
-fn action_of(words: Str) -> Action { parsed("1 {words}").lines[0].action }
+fn action_of(words: Str) -> Action { plan_of("1 {words}").lines[0].action }
 
 test action_of {
   "approve Brussels 1 French"           => :approve(:brussels, french(1))
@@ -40,7 +36,7 @@ test "a bad line is refused, with its reason" {
     ("1 lose server 3", Problem.bad_server),
     ("1 lose server -1", Problem.bad_server),
   )
-  expect parsed(line) fails BadLine { number: 1, problem }
+  expect plan_of(line) fails BadLine { number: 1, problem }
 }
 
 test "a time or a duration is a plain number of seconds, up to a day" {
@@ -58,7 +54,7 @@ test "a time or a duration is a plain number of seconds, up to a day" {
     "9".repeat(30),
   )
   line = each("{word} bid Brussels", "1 cut Brussels {word}", "1 crash server 0 {word}")
-  expect parsed(line) fails BadLine { number: 1, problem: :bad_seconds }
+  expect plan_of(line) fails BadLine { number: 1, problem: :bad_seconds }
 }
 
 type Milliseconds = Int where 0 <= it <= 86_400_000
@@ -69,18 +65,18 @@ test "any time is read exactly, with or without its last zeros" (ms: Millisecond
 }
 
 test "the first bad line in the file is the one reported, counting every line" {
-  expect parsed("# A comment\n\n  \n9 bid Paris\n1 dance") fails BadLine {
+  expect plan_of("# A comment\n\n  \n9 bid Paris\n1 dance") fails BadLine {
     number: 4,
     problem: :bad_city,
   }
 }
 
 test "lines happen in time order, and ties in file order" {
-  plan = parsed("10 bid Brussels\n2 bid Luxembourg\n  #\n2.0 bid Brussels\n1.999 bid Brussels")
+  plan = plan_of("10 bid Brussels\n2 bid Luxembourg\n  #\n2.0 bid Brussels\n1.999 bid Brussels")
   expect plan.lines.map(line => (line.number, line.at)) == [(5, 1999ms), (2, 2s), (4, 2s), (1, 10s)]
 }
 
-fn period_of(text: Str) -> Duration { parsed(text).period() }
+fn period_of(text: Str) -> Duration { plan_of(text).period() }
 
 test period_of {
   ""                                     => 0s

@@ -46,6 +46,7 @@ fn describe_event(event: Event) -> Text {
     :server_destroyed(segment, seat) => "server {seat} of segment {segment} is lost for good"
     :city_crashed(city, downtime) => "{city.title}'s mover crashes, and is down for {downtime}"
     :cut_off(city, downtime) => "{city.title} is cut off for {downtime}"
+    :skipped(line) => "line {line} of the plan is skipped"
   }
 }
 

@@ -1,4 +1,5 @@
 // Short ways to write values in tests.
+import ./plan { Plan }
 import ./protocol { Ballot, City, Link, Proposal, Run, Translation }
 
 pub fn french(document: Size) -> Translation { Translation { document, language: :french } }
@@ -12,4 +13,8 @@ pub fn ballot_of(round: Size, city: City) -> Ballot { Ballot { round, city } }
 // A city's proposal to end the segment at `length`, and bring the log to itself.
 pub fn bid(round: Size, city: City, length: Size) -> Proposal {
   Proposal { ballot: ballot_of(round, city), link: Link { length, home: city } }
+}
+
+pub fn plan_of(text: Str, server_count: Size = 3) -> Plan {
+  Plan.parse(text.lines().map(line => Text(line)), server_count)
 }

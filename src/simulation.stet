@@ -1,28 +1,27 @@
-// Runs a parliament on a simulated clock and network. The same settings always give the same run.
-import cli
+// Runs a parliament on a simulated clock and network. The same inputs always give the same run.
 import random
 import ./mover { Mover }
 import ./network { Network, Percent }
 import ./office { Office }
 import ./outages { Outages }
 import ./parliament { Packet, Parliament, Ticket }
+import ./plan { Action, Line, Plan }
 import ./protocol { City, Language, Link, Node, Seat, Translation }
 import ./segment { Segment }
 
 // A Size that isn't 0. It's spelled out, or --help would print the limits of both types.
 pub type ServerCount = Int where 1 <= it <= 1 << 56
 
+// The translations and the incidents are random ones, which come on top of any plan.
 pub data Settings {
-  seed: Int = 1,             // picks the run
-  translations: Size = 24,   // how many are approved
-  moves: Size = 2,           // how often two cities race to take the log
-  crashes: Size = 3,         // how often a sequencer, a server or a mover crashes
-  partitions: Size = 1,      // how often a city is cut off
-  servers: ServerCount = 3,  // how many each segment has
-  loss: Percent = 5,         // the percentage of packets that are lost
+  seed: Int = 1,
+  translations: Size = 24,
+  moves: Size = 2,
+  crashes: Size = 3,
+  partitions: Size = 1,
+  servers: ServerCount = 3,
+  loss: Percent = 5,
 }
-
-Settings is cli.Cli
 
 // What's worth telling of a run.
 pub type Event =
@@ -35,6 +34,7 @@ pub type Event =
   | server_destroyed(segment: Size, Seat)
   | city_crashed(City, downtime: Duration)
   | cut_off(City, downtime: Duration)
+  | skipped(line: Size)
 
 pub data Outcome {
   parliament: Parliament,
@@ -58,7 +58,8 @@ type Simulation {
   parliament: Parliament,
   network: Network,
   rng: random.Rng,
-  calm_at: Duration,  // No trouble starts after this.
+  calm_at: Duration,     // No trouble starts after this.
+  to_come: Deque<Line>,  // The rest of the plan.
   now: Duration = 0s,
   outages: Outages = Outages(),
   agenda: Heap<Scheduled> = Heap(),
@@ -71,7 +72,7 @@ const tick_period = 50ms
 const stall_limit = 1m
 
 // Runs until every office has read every translation. `watch` sees each packet as it's sent.
-pub fn run(settings: Settings, watch: fn(Duration, Packet)) -> Outcome {
+pub fn run(settings: Settings, plan: Plan, watch: fn(Duration, Packet)) -> Outcome {
   claim if result.is_settled { result.parliament.has_converged() }
   claim if result.is_settled { result.parliament.is_at_rest() }
 
@@ -82,21 +83,22 @@ pub fn run(settings: Settings, watch: fn(Duration, Packet)) -> Outcome {
   // There's no other way to submit a translation.
   claim never uses Segment.record_request except [Parliament.send_requests]
 
-  var simulation = Simulation(settings)
+  var simulation = Simulation(settings, plan)
   simulation.run_to_end(watch)
   is_settled = simulation.is_settled()
   Outcome { parliament: simulation.parliament, events: simulation.events, is_settled }
 }
 
-fn Simulation.new(settings: Settings) -> Simulation {
+fn Simulation.new(settings: Settings, plan: Plan = Plan.empty()) -> Simulation {
   incidents = settings.moves + settings.crashes + settings.partitions
-  span = max(40ms * settings.translations, 500ms * incidents)
+  span = max(max(40ms * settings.translations, 500ms * incidents), plan.period())
   calm_at = span + 1s
   var simulation = Simulation {
     parliament: Parliament(settings.servers),
     network: Network(random.stream(settings.seed, 0), settings.loss, lossy_until: calm_at),
     rng: random.stream(settings.seed, 1),
     calm_at,
+    to_come: Deque.of(plan.lines),
   }
 
   for number in 0..settings.translations {
@@ -148,12 +150,23 @@ fn Simulation.run_to_end(edit self, watch: fn(Duration, Packet)) {
 }
 
 fn Simulation.run_one_tick(edit self, watch: fn(Duration, Packet)) {
+  @follow_plan(watch)
   @sequencers.retain(segment => @parliament.segments[segment].sequencer is not none)
   for segment in @sequencers { @parliament.tick_sequencer(segment) }
   for city in City.all { @tick_city(city) }
   @post_new_packets(watch)
 
   end = @now + tick_period
+  while @to_come.first()?.at is some(at) and at < end {
+    @advance_to(at, watch)
+    @follow_plan(watch)
+  }
+
+  @advance_to(end, watch)
+}
+
+// Performs the tasks that are due before `end`.
+fn Simulation.advance_to(edit self, end: Duration, watch: fn(Duration, Packet)) {
   while @agenda.peek() is some(next) and next.at < end {
     Scheduled { at, task } = @agenda.pop(is_sooner) else panic("the agenda isn't empty")
     @now = at
@@ -162,6 +175,43 @@ fn Simulation.run_one_tick(edit self, watch: fn(Duration, Packet)) {
   }
 
   @now = end
+}
+
+// The plan's lines stay out of the agenda, which doesn't keep ties in order. They come before
+// anything else that's due now, even a tick.
+fn Simulation.follow_plan(edit self, watch: fn(Duration, Packet)) {
+  while @to_come.first()?.at == @now {
+    line = @to_come.pop_front() else panic("the plan isn't over")
+    if not @try_action(line.action) { @note(:skipped(line.number)) }
+    @post_new_packets(watch)
+  }
+}
+
+// Returns false if the action can't happen.
+fn Simulation.try_action(edit self, action: Action) -> Bool {
+  segment = @parliament.chain.size
+  if target(action) is some(node) and not @is_up(segment, node) { return false }
+  match action {
+    :approve(city, translation) => @approve(city, translation)
+    :bid(city) => @request_move(city)
+    :crash_sequencer => @crash_sequencer(segment)
+    :crash_server(seat, downtime) => @crash_server(segment, seat, downtime)
+    :lose_server(seat) => return @destroy_if_spare(segment, seat)
+    :crash_city(city, downtime) => @crash_city(city, downtime)
+    :cut(city, downtime) => @cut_off(city, downtime)
+  }
+
+  true
+}
+
+// The machine that has to be up for the action to happen.
+fn target(action: Action) -> Node? {
+  match action {
+    :approve(_, _) | :cut(_, _) => none
+    :bid(city) | :crash_city(city, _) => :city(city)
+    :crash_sequencer => :sequencer
+    :crash_server(seat, _) | :lose_server(seat) => :server(seat)
+  }
 }
 
 fn Simulation.tick_city(edit self, city: City) {
@@ -185,12 +235,12 @@ fn Simulation.mover(self, segment: Size, city: City) -> read Mover {
 
 fn Simulation.perform(edit self, task: Task) {
   match task {
-    :approve(translation) => @approve(translation)
+    :approve(translation) => @approve(@any_city(), translation)
     :race => @start_race()
     :request_move(city) => @request_move(city)
     :crash_something => @crash_something()
-    :crash_city(city) => @crash_city(city)
-    :cut_off_a_city => @cut_off_a_city()
+    :crash_city(city) => if @outages.is_up(:city(city), @now) { @crash_city(city, @any_downtime()) }
+    :cut_off_a_city => @cut_off(@any_city(), @any_downtime())
     :deliver(ticket, segment, node) => @deliver(ticket, segment, node)
     :discard(ticket) => @parliament.discard(ticket)
   }
@@ -200,8 +250,7 @@ fn Simulation.any_city(edit self) -> City { City.all[@rng.below(City.all.size)] 
 
 fn Simulation.note(edit self, event: Event) { @events.push((@now, event)) }
 
-fn Simulation.approve(edit self, translation: Translation) {
-  city = @any_city()
+fn Simulation.approve(edit self, city: City, translation: Translation) {
   @parliament.approve(city, translation)
 }
 
@@ -244,31 +293,35 @@ fn Simulation.crash_sequencer(edit self, segment: Size) {
 fn Simulation.crash_a_server(edit self, segment: Size) {
   seat = @rng.below(@parliament.server_count)
   if not @outages.is_up(:server(segment, seat), @now) { return }
+  if @rng.chance(0.5) and @destroy_if_spare(segment, seat) { return }
+  @crash_server(segment, seat, @any_downtime())
+}
+
+fn Simulation.crash_server(edit self, segment: Size, seat: Seat, downtime: Duration) {
   @parliament.crash(segment, :server(seat))
-  if @rng.chance(0.5) and @outages.destroy_if_spare(segment, seat, @parliament.server_count) {
-    @note(:server_destroyed(segment, seat))
-  } else {
-    downtime = @any_downtime()
-    @outages.take_down(:server(segment, seat), until: @now + downtime)
-    @note(:server_crashed(segment, seat, downtime))
-  }
+  @outages.take_down(:server(segment, seat), until: @now + downtime)
+  @note(:server_crashed(segment, seat, downtime))
+}
+
+// Returns false, and leaves the server alone, if its segment would be left without a majority.
+fn Simulation.destroy_if_spare(edit self, segment: Size, seat: Seat) -> Bool {
+  if not @outages.destroy_if_spare(segment, seat, @parliament.server_count) { return false }
+  @parliament.crash(segment, :server(seat))
+  @note(:server_destroyed(segment, seat))
+  true
 }
 
 // The office keeps everything on disk, so it's the city's movers that lose their place.
-fn Simulation.crash_city(edit self, city: City) {
-  if not @outages.is_up(:city(city), @now) { return }
+fn Simulation.crash_city(edit self, city: City, downtime: Duration) {
   for segment in @parliament.offices[Int(city)].segment()..@parliament.segments.size {
     @parliament.crash(segment, :city(city))
   }
 
-  downtime = @any_downtime()
   @outages.take_down(:city(city), until: @now + downtime)
   @note(:city_crashed(city, downtime))
 }
 
-fn Simulation.cut_off_a_city(edit self) {
-  city = @any_city()
-  downtime = @any_downtime()
+fn Simulation.cut_off(edit self, city: City, downtime: Duration) {
   @network.cut_off(city, until: @now + downtime)
   @note(:cut_off(city, downtime))
 }

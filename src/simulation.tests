@@ -1,9 +1,10 @@
 import ./audit { Audit }
+import ./samples { french, plan_of }
 
 // Runs a simulation, and checks that it kept every rule and got every translation to every office.
 fn audited(settings: Settings) -> Outcome {
   var audit = Audit(), submitters = Map<Translation, Node>()
-  outcome = run(settings, (_, packet) => {
+  outcome = run(settings, Plan.empty(), (_, packet) => {
     audit.observe(packet)
     if packet.message is :submit(translation) { submitters[translation] = packet.sender }
   })
@@ -152,7 +153,7 @@ fn Outcome.reported_aim(self, city: City, segment: Size, now: Duration) -> City?
 test "a city that proposes a new link asks for the home that the events said it would" {
   var first_proposed = Map<(Size, Link), (City, Duration)>()
   settings = Settings { seed: each(0..10), translations: 500, moves: 200, loss: 60 }
-  outcome = run(settings, (at, packet) => {
+  outcome = run(settings, Plan.empty(), (at, packet) => {
     if packet.message is :propose(proposal) {
       _ = first_proposed.get_or_insert((packet.segment, proposal.link), (proposal.ballot.city, at))
     }
@@ -447,7 +448,11 @@ test "a crash hits the sequencer, a server, or a city that has just bid" {
 
 test "however many crashes overlap, a city crashes only within 50 ms of its own bid" {
   var bid_at = Map<City, Duration>()
-  for (at, event) in run(Settings { seed: each(0..4), crashes: 500 }, (_, _) => {}).events {
+  for (at, event) in run(
+    Settings { seed: each(0..4), crashes: 500 },
+    Plan.empty(),
+    (_, _) => {},
+  ).events {
     if event is :move_requested(city, _) { bid_at[city] = at }
     if event is :city_crashed(city, _) { expect at <= bid_at[city] + 50ms }
   }
@@ -481,7 +486,7 @@ test "with every packet lost, no server hears anything until a second after the 
 
   // Three incidents are spread over 1.5 s.
   settings = Settings { moves: 1, crashes: 1, partitions: 1, loss: 100 }
-  _ = run(settings, (at, packet) => if packet.sender is :server(_) {
+  _ = run(settings, Plan.empty(), (at, packet) => if packet.sender is :server(_) {
     first_answer = first_answer else at
   })
 
@@ -494,4 +499,82 @@ test "a packet that the network repeats is delivered twice" {
   for _ in 0..1000 { simulation.post(0, 1, :sequencer, [:server(0)]) }
   deliveries = simulation.agenda.unordered().count(each => each.task is :deliver(_, _, _))
   expect 1005 < deliveries < 1040
+}
+
+// The tests below check that a run follows its plan.
+
+const plan_only = Settings { ..quiet, translations: 0 }
+
+fn planned(text: Str, settings: Settings = plan_only) -> Outcome {
+  outcome = run(settings, plan_of(text, settings.servers), (_, _) => {})
+  expect outcome.is_settled
+  outcome
+}
+
+test "lines happen on time, even between ticks, and ties in file order" {
+  outcome = planned("1.013 cut Brussels 0.1\n1.013 crash server 2 0\n1.012 crash Brussels 0.001")
+  expect outcome.events == [
+    (1012ms, :city_crashed(:brussels, 1ms)),
+    (1013ms, :cut_off(:brussels, 100ms)),
+    (1013ms, :server_crashed(0, 2, 0s)),
+  ]
+}
+
+test "an office approves even while it's down, in the plan's order" {
+  documents = List.filled_by(50, index => Size(50 - index))
+  lines = documents.map(document => "2 approve Brussels {document} French").join("\n")
+  expect planned("1 crash Brussels 5\n{lines}").parliament.offices[0].log
+    == documents.map(document => french(document))
+}
+
+test "a line is skipped if its machine is down, or it would leave no majority" {
+  (first, second) = each(
+    ("crash sequencer", "crash sequencer"),
+    ("crash server 1 1", "crash server 1 1"),
+    ("crash server 1 1", "lose server 1"),
+    ("lose server 1", "crash server 1 1"),
+    ("lose server 1", "lose server 1"),
+    ("lose server 1", "lose server 2"),
+    ("crash Brussels 1", "crash Brussels 1"),
+    ("crash Brussels 1", "bid Brussels"),
+  )
+  var expected = planned("1 {first}").events
+  expected.insert(1, (1.1s, :skipped(2)))
+  expect planned("1 {first}\n1.1 {second}").events == expected
+}
+
+test "a machine can be hit again the moment that it's back, and a cut is never skipped" {
+  events = planned("1 crash Brussels 1\n1.5 cut Brussels 0.1\n2 crash Brussels 1").events
+  expect events.map(timed => timed.1)
+    == [:city_crashed(:brussels, 1s), :cut_off(:brussels, 100ms), :city_crashed(:brussels, 1s)]
+}
+
+test "a planned bid that loses isn't retried" {
+  outcome = planned("1 bid Brussels\n1 bid Luxembourg", Settings { ..plan_only, seed: each(0..10) })
+  expect outcome.parliament.chain.size == 1
+  expect outcome.events.count(((_, event)) => event is :move_requested(_, _)) == 2
+}
+
+test "a run and its losses last until a second after the longer period" {
+  (text, translations, calm_at) = each(
+    ("1 crash Brussels 99", 5, 101s),
+    ("100 approve Brussels 1 French", 5, 101s),
+    ("1 crash Brussels 1", 100, 5s),
+  )
+  var simulation = Simulation(Settings { ..quiet, translations, loss: 100 }, plan_of(text))
+  var first_answer: Duration? = none
+  simulation.run_to_end((at, packet) => if packet.sender is :server(_) {
+    first_answer = first_answer else at
+  })
+
+  expect simulation.is_settled() and first_answer is some(at) and calm_at < at < calm_at + 100ms
+}
+
+test "random translations and incidents are spread over a longer plan's period" {
+  settings = Settings { translations: 4, moves: 5, crashes: 5, partitions: 5 }
+  agenda = Simulation(settings, plan_of("40 cut Brussels 60")).agenda.unordered().map(each => each)
+  expect agenda.filter(each => each.task is :approve(_)).map(each => each.at).sorted()
+    == [0s, 25s, 50s, 75s]
+  incidents = agenda.filter(each => each.task is not :approve(_)).map(each => each.at)
+  expect incidents.size == 15 and incidents.max() is some(last) and 75s < last <= 100s
 }
