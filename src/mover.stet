@@ -51,6 +51,16 @@ pub fn Mover.begin(edit self, destination: City) -> Message {
   :seal(@ballot)
 }
 
+// Whether a city that's sitting should bid now. A bid takes the place of a recovery that's still
+// sealing. Any other attempt is left to finish, since starting again at each tick would starve it.
+pub fn Mover.is_ready_to_bid(self) -> Bool {
+  @home != @ballot.city and match @phase {
+    :watching => true
+    :sealing(destination, _) => destination == @home
+    :proposing(_, _) | :done(_) => false
+  }
+}
+
 // How many ticks a city waits before it starts a new attempt. These differ by more than a move
 // takes, so that rivals don't keep interrupting each other.
 table patience(city: City) -> Size {

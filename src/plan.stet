@@ -3,6 +3,7 @@ import ./protocol { City, Language, Seat, Translation }
 
 pub type Action =
   | approve(City, Translation)
+  | sit(City)
   | bid(City)
   | crash_sequencer
   | crash_server(Seat, downtime: Duration)
@@ -54,10 +55,20 @@ pub fn Plan.period(self) -> Duration {
   @lines.map(line => line.at + line.action.downtime()).max() else 0s
 }
 
+// The city where the log has to end up, if the plan has any sittings.
+pub fn Plan.last_to_sit(self) -> City? {
+  var last: City? = none
+  for line in @lines {
+    if line.action is :sit(city) { last = city }
+  }
+
+  last
+}
+
 fn Action.downtime(self) -> Duration {
   match self {
     :crash_server(_, downtime) | :crash_city(_, downtime) | :cut(_, downtime) => downtime
-    :approve(_, _) | :bid(_) | :crash_sequencer | :lose_server(_) => 0s
+    :approve(_, _) | :sit(_) | :bid(_) | :crash_sequencer | :lose_server(_) => 0s
   }
 }
 
@@ -65,6 +76,7 @@ fn parse_action(words: [Str], server_count: Size) -> Action {
   match words {
     ["approve", city, document, language] =>
       :approve(parse_city(city), parse_translation(document, language))
+    ["sit", city] => :sit(parse_city(city))
     ["bid", city] => :bid(parse_city(city))
     ["crash", "sequencer"] => :crash_sequencer
     ["crash", "server", seat, downtime] =>

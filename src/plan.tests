@@ -5,6 +5,7 @@ fn action_of(words: Str) -> Action { plan_of("1 {words}").lines[0].action }
 test action_of {
   "approve Brussels 1 French"           => :approve(:brussels, french(1))
   "approve Strasbourg 999999999 French" => :approve(:strasbourg, french(999_999_999))
+  "sit Strasbourg"                      => :sit(:strasbourg)
   "bid Luxembourg"                      => :bid(:luxembourg)
   "crash sequencer"                     => :crash_sequencer
   "crash server 2 0.25"                 => :crash_server(2, 250ms)
@@ -27,6 +28,7 @@ test "a bad line is refused, with its reason" {
     ("1 lose server 1 1", Problem.bad_words),
     ("bid Brussels", Problem.bad_seconds),
     ("1 bid brussels", Problem.bad_city),
+    ("1 sit Paris", Problem.bad_city),
     ("1 cut Paris 1", Problem.bad_city),
     ("1 approve Brussels 1 french", Problem.bad_language),
     ("1 approve Brussels 0 French", Problem.bad_document),
@@ -84,4 +86,11 @@ test period_of {
   "7 bid Brussels\n1 cut Brussels 9"     => 10s
   "7 bid Brussels\n1 crash Brussels 9"   => 10s
   "7 bid Brussels\n1 crash server 0 9.5" => 10.5s
+}
+
+test "the last sitting is the latest, and the last in the file among ties" {
+  expect plan_of("1 bid Brussels").last_to_sit() is none
+  expect plan_of("2 sit Strasbourg\n2 sit Brussels\n1 sit Luxembourg\n3 bid Luxembourg")
+      .last_to_sit()
+    == :brussels
 }

@@ -60,6 +60,8 @@ type Simulation {
   rng: random.Rng,
   calm_at: Duration,     // No trouble starts after this.
   to_come: Deque<Line>,  // The rest of the plan.
+  last_to_sit: City?,
+  sitting: City? = none,
   now: Duration = 0s,
   outages: Outages = Outages(),
   agenda: Heap<Scheduled> = Heap(),
@@ -99,6 +101,7 @@ fn Simulation.new(settings: Settings, plan: Plan = Plan.empty()) -> Simulation {
     rng: random.stream(settings.seed, 1),
     calm_at,
     to_come: Deque.of(plan.lines),
+    last_to_sit: plan.last_to_sit(),
   }
 
   for number in 0..settings.translations {
@@ -131,8 +134,10 @@ fn Simulation.schedule_within(edit self, span: Duration, task: Task) {
 }
 
 fn Simulation.is_settled(self) -> Bool {
+  newest = @parliament.segments[@parliament.chain.size]
   @now >= @calm_at
-    and @parliament.segments[@parliament.chain.size].is_undisturbed()
+    and (@last_to_sit is none or @last_to_sit == newest.home)
+    and newest.is_undisturbed()
     and @parliament.is_caught_up()
 }
 
@@ -154,6 +159,7 @@ fn Simulation.run_one_tick(edit self, watch: fn(Duration, Packet)) {
   @sequencers.retain(segment => @parliament.segments[segment].sequencer is not none)
   for segment in @sequencers { @parliament.tick_sequencer(segment) }
   for city in City.all { @tick_city(city) }
+  @bid_for_sitting()
   @post_new_packets(watch)
 
   end = @now + tick_period
@@ -193,6 +199,7 @@ fn Simulation.try_action(edit self, action: Action) -> Bool {
   if target(action) is some(node) and not @is_up(segment, node) { return false }
   match action {
     :approve(city, translation) => @approve(city, translation)
+    :sit(city) => @sitting = city
     :bid(city) => @request_move(city)
     :crash_sequencer => @crash_sequencer(segment)
     :crash_server(seat, downtime) => @crash_server(segment, seat, downtime)
@@ -207,7 +214,7 @@ fn Simulation.try_action(edit self, action: Action) -> Bool {
 // The machine that has to be up for the action to happen.
 fn target(action: Action) -> Node? {
   match action {
-    :approve(_, _) | :cut(_, _) => none
+    :approve(_, _) | :sit(_) | :cut(_, _) => none
     :bid(city) | :crash_city(city, _) => :city(city)
     :crash_sequencer => :sequencer
     :crash_server(seat, _) | :lose_server(seat) => :server(seat)
@@ -227,6 +234,12 @@ fn Simulation.tick_city(edit self, city: City) {
   } else {
     @note(:bid_renewed(city, segment, destination))
   }
+}
+
+fn Simulation.bid_for_sitting(edit self) {
+  city = @sitting else return
+  segment = @parliament.offices[Int(city)].segment()
+  if @mover(segment, city).is_ready_to_bid() { @request_move(city) }
 }
 
 fn Simulation.mover(self, segment: Size, city: City) -> read Mover {

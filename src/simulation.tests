@@ -578,3 +578,83 @@ test "random translations and incidents are spread over a longer plan's period" 
   incidents = agenda.filter(each => each.task is not :approve(_)).map(each => each.at)
   expect incidents.size == 15 and incidents.max() is some(last) and 75s < last <= 100s
 }
+
+// The tests below check when a sitting city bids.
+
+fn Outcome.homes(self) -> List<City> { @parliament.segments.map(segment => segment.home) }
+
+fn Outcome.bids(self) -> List<(Duration, City)> {
+  @events.filter_map(((at, event)) => {
+    if event is :move_requested(city, _) { (at, city) } else { none }
+  })
+}
+
+test "a sitting city bids once if nothing gets in its way, and never if it has the log" {
+  text = "0 sit Strasbourg\n1 sit Brussels\n2 sit Brussels\n3.01 sit Luxembourg"
+  outcome = planned(text, Settings { ..plan_only, seed: each(0..10) })
+  expect outcome.bids() == [(1s, City.brussels), (3050ms, City.luxembourg)]
+  expect outcome.homes() == [City.strasbourg, :brussels, :luxembourg]
+}
+
+test "a sitting city bids again whenever the log is taken away" {
+  outcome = planned("1 sit Brussels\n2 bid Luxembourg\n3 bid Strasbourg")
+  expect outcome.homes()
+    == [City.strasbourg, :brussels, :luxembourg, :brussels, :strasbourg, :brussels]
+}
+
+test "a sitting city bids again after losing to a rival or a recovery" {
+  (rival, winner) =
+    each(("1 bid Luxembourg", City.luxembourg), ("1 crash sequencer", City.strasbourg))
+  outcome = planned("1 cut Brussels 2\n1 sit Brussels\n{rival}")
+  expect outcome.homes() == [City.strasbourg, winner, :brussels]
+  expect outcome.bids().count(((_, city)) => city == :brussels) >= 2
+}
+
+test "a sitting city doesn't bid while it's down, and bids again when it's back" {
+  outcome = planned("1 sit Brussels\n1.001 crash Brussels 1.999")
+
+  // It comes back to a segment that has been recovered, so it bids for the next one too.
+  expect outcome.bids() == [(1s, City.brussels), (3s, City.brussels), (3050ms, City.brussels)]
+  expect outcome.homes() == [City.strasbourg, :strasbourg, :brussels]
+}
+
+test "a city that comes back just as its sitting ends doesn't bid" {
+  expect planned("1 crash Brussels 3\n2 sit Brussels\n4 sit Strasbourg").bids().is_empty()
+}
+
+test "a sitting city doesn't bid while its office is reading a segment there, even a sealed one" {
+  var simulation =
+    Simulation(plan_only, plan_of("1 sit Brussels\n2 bid Luxembourg\n2 crash Brussels 1"))
+  while simulation.now < 3s {
+    simulation.run_one_tick((_, _) => {})
+  }
+
+  expect simulation.parliament.chain.map(link => link.home) == [City.brussels, :luxembourg]
+
+  // Brussels has missed the link, and can't learn of it until these are back.
+  for seat in 0..3 { simulation.outages.take_down(:server(1, seat), until: 5s) }
+  simulation.network.cut_off(:brussels, until: 5s)
+  simulation.events.clear()
+  simulation.run_to_end((_, _) => {})
+  expect simulation.events.filter(((_, event)) => event is :move_requested(_, _))
+    == [(5050ms, :move_requested(:brussels, 2))]
+}
+
+test "a sitting city's bid takes the place of its own recovery" {
+  outcome = planned("1 cut Brussels 9\n3 sit Brussels")
+  expect outcome.events[1].1 == :timed_out(:brussels, 0) and outcome.bids() == [(3s, City.brussels)]
+  expect outcome.homes() == [City.strasbourg, :brussels]
+}
+
+test "a bid may win after its sitting has ended, and the run waits for the log to come back" {
+  outcome = planned("1 cut Brussels 9\n1 sit Brussels\n2 sit Strasbourg")
+  expect outcome.bids().map(bid => bid.1) == [City.brussels, :strasbourg]
+  expect outcome.homes() == [City.strasbourg, :brussels, :strasbourg]
+}
+
+test "a run hasn't settled while the log is away from the last sitting" {
+  var simulation = Simulation(plan_only, plan_of("1 sit Brussels"))
+  simulation.outages.take_down(:city(:brussels), until: 24h)
+  simulation.run_to_end((_, _) => {})
+  expect simulation.parliament.is_caught_up() and not simulation.is_settled()
+}
