@@ -20,7 +20,7 @@ data Options {
   servers: ServerCount = defaults.servers,  // how many each segment has
   loss: Percent = defaults.loss,  // the percentage of packets that are lost
   packets: Bool,  // also print every packet as it's sent
-  brief: Bool,  // leave out the events
+  brief: Bool,  // leave out the events and the waits
 }
 
 Options is cli.Cli { plan as "--plan FILE" }

@@ -1,8 +1,9 @@
-// Describes a run: what happened, the chain, and its entries.
+// Describes a run: what happened, the chain, its entries, and how each sitting fared.
 import ./office { Office }
 import ./parliament { Packet, first_home }
-import ./protocol { City }
+import ./protocol { City, Translation }
 import ./simulation { Event, Outcome }
+import ./sittings { Sitting }
 
 // A segment as a reader sees it, with the positions from `start` up to but not including `end`.
 type Span { home: City, start: Size, end: Size, is_sealed: Bool }
@@ -14,6 +15,10 @@ pub fn describe(outcome: Outcome, is_brief: Bool = false) -> Text {
   if not is_brief { text += section("Events", event_lines(outcome)) }
   text += section("Chain", chain_lines(reader))
   text += section("Entries", entry_lines(reader))
+  if not outcome.sittings.is_empty() {
+    text += section("Sittings", sitting_lines(reader, outcome.sittings, is_brief))
+  }
+
   text + verdict(outcome)
 }
 
@@ -94,6 +99,24 @@ fn entry_lines(reader: Office) -> List<Text> {
   }
 
   lines
+}
+
+fn sitting_lines(reader: Office, sittings: [Sitting], is_brief: Bool) -> List<Text> {
+  var homes = Map<Translation, City>()
+  for span in spans(reader) {
+    for entry in reader.log[span.start..span.end] { homes[entry] = span.home }
+  }
+
+  sittings.map(sitting => {
+    logged_there = sitting.approved.count(translation => homes.get(translation) == sitting.city)
+    var line = "{sitting.city.title} from {timestamp(sitting.start)}: "
+    line += "{sitting.approved.size} approved, {logged_there} logged there"
+    if not is_brief and sitting.longest_wait is some(wait) {
+      line += ", longest wait {timestamp(wait)}"
+    }
+
+    line
+  })
 }
 
 fn label(reader: Office, number: Int, span: Span) -> Text {

@@ -39,3 +39,14 @@ test describe_event {
   :city_crashed(:brussels, 300ms) => "Brussels's mover crashes, and is down for 300ms"
   :cut_off(:luxembourg, 300ms)    => "Luxembourg is cut off for 300ms"
 }
+
+test "a sitting's line has its longest wait, unless it's brief" {
+  var reader = Office(:brussels)
+  _ = reader.receive(0, :acknowledged(run_at(0, [1])))
+  _ = reader.receive(0, :linked(Link { length: 1, home: :brussels }))
+  _ = reader.receive(1, :acknowledged(run_at(0, [2, 3, 4])))
+  sitting = Sitting { city: :brussels, start: 2s, approved: reader.log[..3], longest_wait: 412ms }
+  line = "Brussels from 2.000s: 3 approved, 2 logged there"
+  expect sitting_lines(reader, [sitting], is_brief: false) == ["{line}, longest wait 0.412s"]
+  expect sitting_lines(reader, [sitting], is_brief: true) == [line]
+}

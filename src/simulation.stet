@@ -8,6 +8,7 @@ import ./parliament { Packet, Parliament, Ticket }
 import ./plan { Action, Line, Plan }
 import ./protocol { City, Language, Link, Node, Seat, Translation }
 import ./segment { Segment }
+import ./sittings { Sitting, Sittings }
 
 // A Size that isn't 0. It's spelled out, or --help would print the limits of both types.
 pub type ServerCount = Int where 1 <= it <= 1 << 56
@@ -39,6 +40,7 @@ pub type Event =
 pub data Outcome {
   parliament: Parliament,
   events: List<(Duration, Event)>,
+  sittings: List<Sitting> = [],
   is_settled: Bool,  // If not, the run stalled on a sound network, which is a bug.
 }
 
@@ -61,7 +63,7 @@ type Simulation {
   calm_at: Duration,     // No trouble starts after this.
   to_come: Deque<Line>,  // The rest of the plan.
   last_to_sit: City?,
-  sitting: City? = none,
+  sittings: Sittings = Sittings(),
   now: Duration = 0s,
   outages: Outages = Outages(),
   agenda: Heap<Scheduled> = Heap(),
@@ -88,7 +90,12 @@ pub fn run(settings: Settings, plan: Plan, watch: fn(Duration, Packet)) -> Outco
   var simulation = Simulation(settings, plan)
   simulation.run_to_end(watch)
   is_settled = simulation.is_settled()
-  Outcome { parliament: simulation.parliament, events: simulation.events, is_settled }
+  Outcome {
+    parliament: simulation.parliament,
+    events: simulation.events,
+    sittings: simulation.sittings.begun,
+    is_settled,
+  }
 }
 
 fn Simulation.new(settings: Settings, plan: Plan = Plan.empty()) -> Simulation {
@@ -199,7 +206,7 @@ fn Simulation.try_action(edit self, action: Action) -> Bool {
   if target(action) is some(node) and not @is_up(segment, node) { return false }
   match action {
     :approve(city, translation) => @approve(city, translation)
-    :sit(city) => @sitting = city
+    :sit(city) => @sittings.begin(city, @now)
     :bid(city) => @request_move(city)
     :crash_sequencer => @crash_sequencer(segment)
     :crash_server(seat, downtime) => @crash_server(segment, seat, downtime)
@@ -237,7 +244,7 @@ fn Simulation.tick_city(edit self, city: City) {
 }
 
 fn Simulation.bid_for_sitting(edit self) {
-  city = @sitting else return
+  city = @sittings.current_city() else return
   segment = @parliament.offices[Int(city)].segment()
   if @mover(segment, city).is_ready_to_bid() { @request_move(city) }
 }
@@ -265,6 +272,9 @@ fn Simulation.note(edit self, event: Event) { @events.push((@now, event)) }
 
 fn Simulation.approve(edit self, city: City, translation: Translation) {
   @parliament.approve(city, translation)
+
+  // A long run with no sittings would only waste memory on this.
+  if @last_to_sit is not none { @sittings.record_approval(city, translation, @now) }
 }
 
 fn Simulation.start_race(edit self) {
@@ -350,7 +360,14 @@ fn Simulation.is_up(self, segment: Size, node: Node) -> Bool {
 fn Simulation.deliver(edit self, ticket: Ticket, segment: Size, node: Node) {
   if not @is_up(segment, node) { return }
   was_last = segment == @parliament.chain.size
-  @parliament.deliver(ticket, node)
+  if node is :city(city) {
+    known = @parliament.offices[Int(city)].log.size
+    @parliament.deliver(ticket, node)
+    @sittings.record_reading(city, @parliament.offices[Int(city)].log[known..], @now)
+  } else {
+    @parliament.deliver(ticket, node)
+  }
+
   if was_last and @parliament.chain.get(segment) is some(link) {
     @note(:linked(segment, link))
     @sequencers.push(segment + 1)

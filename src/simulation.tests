@@ -658,3 +658,17 @@ test "a run hasn't settled while the log is away from the last sitting" {
   simulation.run_to_end((_, _) => {})
   expect simulation.parliament.is_caught_up() and not simulation.is_settled()
 }
+
+test "a wait lasts until the office that approved first is back, and has read the entry" {
+  text = "0 sit Strasbourg\n1 crash Brussels 5\n2 approve Brussels 1 French\n3 approve Strasbourg 1 French"
+  expect planned(text).sittings[0].longest_wait is some(wait) and 4.01s <= wait <= 4.04s
+}
+
+test "random translations count in the sittings" {
+  outcome = planned("0 sit Strasbourg\n3 sit Brussels\n10 sit Brussels", Settings {
+    ..quiet,
+    translations: 10,
+  })
+
+  expect outcome.sittings.map(sitting => sitting.approved.size) == [3, 7, 0]
+}
