@@ -672,3 +672,99 @@ test "random translations count in the sittings" {
 
   expect outcome.sittings.map(sitting => sitting.approved.size) == [3, 7, 0]
 }
+
+// The tests below try whole plans, against what the plan's own words say must come of them.
+
+type Hundredths = Int where 0 <= it <= 300
+
+// Few values, so that lines often tie, overlap or repeat a translation.
+type Step =
+  | approve(City, document: Few)
+  | sit(City)
+  | bid(City)
+  | crash_sequencer
+  | crash_server(seat: Few, Hundredths)
+  | lose_server(seat: Few)
+  | crash_city(City, Hundredths)
+  | cut(City, Hundredths)
+
+fn seconds(time: Hundredths) -> Text { "{time / 100}.{(time % 100).zero_pad(2)}" }
+
+fn Step.words(self, servers: ServerCount) -> Text {
+  match self {
+    :approve(city, document) => "approve {city.title} {document + 1} French"
+    :sit(city) => "sit {city.title}"
+    :bid(city) => "bid {city.title}"
+    :crash_sequencer => "crash sequencer"
+    :crash_server(seat, time) => "crash server {seat % servers} {seconds(time)}"
+    :lose_server(seat) => "lose server {seat % servers}"
+    :crash_city(city, time) => "crash {city.title} {seconds(time)}"
+    :cut(city, time) => "cut {city.title} {seconds(time)}"
+  }
+}
+
+fn sitting_at(steps: [(Hundredths, Step)], now: Duration) -> City? {
+  steps
+    .filter_map(((at, step)) => if 10ms * at <= now and step is :sit(city) { city } else { none })
+    .last()
+}
+
+fn expect_plan_is_kept(unsorted: [(Hundredths, Step)], settings: Settings) {
+  text = unsorted.map(((at, step)) => "{seconds(at)} {step.words(settings.servers)}").join("\n")
+  var audit = Audit()
+  outcome = run(settings, plan_of(text, settings.servers), (_, packet) => audit.observe(packet))
+  audit.check(outcome.parliament)
+  expect outcome.is_settled
+
+  steps = unsorted.sorted_by(timed => timed.0)
+  var approved = Set<Translation>(), sittings = List<(City, List<Translation>)>()
+  for (_, step) in steps {
+    if step is :sit(city) { sittings.push((city, [])) }
+    :approve(_, document) = step else continue
+    if approved.add(french(document + 1)) and edit sittings.last() is some(sitting) {
+      sitting.1.push(french(document + 1))
+    }
+  }
+
+  expect outcome.sittings.map(sitting => (sitting.city, copy sitting.approved)) == sittings
+  expect outcome.sittings.all(
+    sitting => sitting.approved.is_empty() == (sitting.longest_wait is none)
+  )
+  expect outcome.parliament.offices.all(office => Set.of(office.log) == approved)
+  homes = outcome.homes()
+  if sittings.last() is some(last) { expect homes.last() == last.0 }
+  for number, link in outcome.parliament.chain {
+    expect link.home == homes[number]
+      or outcome.events.any(((_, event)) => event == :move_requested(link.home, number))
+  }
+
+  // Random incidents bid too, and the events don't tell their bids apart.
+  if settings.moves + settings.crashes > 0 { return }
+  var back_at = Map<City, Duration>()
+  for (now, event) in outcome.events {
+    if event is :city_crashed(city, downtime) { back_at[city] = now + downtime }
+    :move_requested(city, number) = event else continue
+    expect now >= (back_at.get(city) else 0s)
+    expect steps.any(((at, step)) => 10ms * at == now and step == :bid(city))
+      or (sitting_at(steps, now) == city and homes[number] != city)
+  }
+}
+
+test "any plan keeps the rules and settles" (
+  steps: List<(Hundredths, Step)>,
+  seed: Int,
+  spares: Few,
+) {
+  for loss in [0, 50] {
+    expect_plan_is_kept(steps, Settings { ..plan_only, seed, servers: spares + 1, loss })
+  }
+}
+
+test "any plan keeps the rules among random incidents" (
+  steps: List<(Hundredths, Step)>,
+  seed: Int,
+  moves: Few,
+  crashes: Few,
+) {
+  expect_plan_is_kept(steps, Settings { seed, translations: 0, moves, crashes, loss: 20 })
+}
