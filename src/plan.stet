@@ -13,8 +13,15 @@ pub type Action =
 
 pub data Line { number: Size, at: Duration, action: Action }
 
-// The lines are in the order that they happen.
 pub type Plan { pub readonly lines: List<Line> = [] }
+  // The lines are in time order, and ties are in file order.
+  claim every j in 0..@lines.size {
+    every i in 0..j { not @lines[j].is_before(@lines[i]) }
+  }
+
+spec fn Line.is_before(self, other: Line) -> Bool {
+  @at < other.at or (@at == other.at and @number < other.number)
+}
 
 pub table Problem | message: LogLine {
   bad_words       | "a word is unknown, missing or extra"
@@ -57,12 +64,16 @@ pub fn Plan.period(self) -> Duration {
 
 // The city where the log has to end up, if the plan has any sittings.
 pub fn Plan.last_to_sit(self) -> City? {
-  var last: City? = none
-  for line in @lines {
-    if line.action is :sit(city) { last = city }
+  claim (result is none) == every line in @lines { line.action is not :sit(_) }
+  claim if result is some(city) {
+    any last in @lines {
+      last.action == :sit(city)
+        and every line in @lines { line.action is not :sit(_) or not last.is_before(line) }
+    }
   }
 
-  last
+  last = try @lines.last_where(line => line.action is :sit(_))
+  if last.action is :sit(city) { city } else { none }
 }
 
 fn Action.downtime(self) -> Duration {

@@ -79,10 +79,21 @@ const stall_limit = 1m
 pub fn run(settings: Settings, plan: Plan, watch: fn(Duration, Packet)) -> Outcome {
   claim if result.is_settled { result.parliament.has_converged() }
   claim if result.is_settled { result.parliament.is_at_rest() }
+  claim if result.is_settled and plan.last_to_sit() is some(city) {
+    result.parliament.segments.last()?.home == city
+  }
 
   // No timeout, packet or crash makes a node bid for the log or approve a translation by itself.
   claim never uses Segment.record_bid except [Simulation.request_move]
   claim never uses Office.approve except [Simulation.approve]
+
+  // Bids come from a sitting, a line or a task, each of which says below when it may make one.
+  claim never uses Simulation.request_move except [
+    Simulation.bid_for_sitting,
+    Simulation.try_action,
+    Simulation.perform,
+  ]
+  claim never uses Sittings.begin except [Simulation.try_action]
 
   // There's no other way to submit a translation.
   claim never uses Segment.record_request except [Parliament.send_requests]
@@ -202,6 +213,13 @@ fn Simulation.follow_plan(edit self, watch: fn(Duration, Packet)) {
 
 // Returns false if the action can't happen.
 fn Simulation.try_action(edit self, action: Action) -> Bool {
+  claim before Simulation.request_move(_, city) { action == :bid(city) }
+  claim if action is :sit(city) {
+    @sittings.current_city() == city
+  } else {
+    @sittings.current_city() == (old @sittings).current_city()
+  }
+
   segment = @parliament.chain.size
   if target(action) is some(node) and not @is_up(segment, node) { return false }
   match action {
@@ -244,6 +262,13 @@ fn Simulation.tick_city(edit self, city: City) {
 }
 
 fn Simulation.bid_for_sitting(edit self) {
+  // Only the sitting city bids, and not while its office is reading a segment in that city.
+  claim before Simulation.request_move(simulation, bidder) {
+    parliament = simulation.parliament
+    simulation.sittings.current_city() == bidder
+      and parliament.segments[parliament.offices[Int(bidder)].segment()].home != bidder
+  }
+
   city = @sittings.current_city() else return
   segment = @parliament.offices[Int(city)].segment()
   if @mover(segment, city).is_ready_to_bid() { @request_move(city) }
@@ -254,6 +279,11 @@ fn Simulation.mover(self, segment: Size, city: City) -> read Mover {
 }
 
 fn Simulation.perform(edit self, task: Task) {
+  // Of the tasks, only a race and a random crash bid.
+  claim before Simulation.request_move(_, city) {
+    task == :request_move(city) or task == :crash_something
+  }
+
   match task {
     :approve(translation) => @approve(@any_city(), translation)
     :race => @start_race()
@@ -285,6 +315,10 @@ fn Simulation.start_race(edit self) {
 }
 
 fn Simulation.request_move(edit self, city: City) {
+  claim before Parliament.request_move(_, bidder) {
+    bidder == city and (old @outages).is_up(:city(city), old @now)
+  }
+
   if not @outages.is_up(:city(city), @now) { return }
   @note(:move_requested(city, @parliament.offices[Int(city)].segment()))
   @parliament.request_move(city)
