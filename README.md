@@ -1,6 +1,6 @@
 # One Log, Several Homes
 
-A parliament's log of approved translations moves between Strasbourg, Brussels and Luxembourg, while its readers see one unbroken sequence. This program has the rules that each node follows, and a command that runs them on a simulated network with rival moves, crashes and lost packets.
+A parliament's log of approved translations moves between Strasbourg, Brussels and Luxembourg, while its readers see one unbroken sequence. This program has the rules that each node follows, and a command that runs them on a simulated network with rival moves, crashes and lost packets, at random or by a plan of your own.
 
 ## Running it
 `stet build` writes the program to tmp/main.
@@ -29,7 +29,60 @@ A parliament's log of approved translations moves between Strasbourg, Brussels a
 
     Every office has read the same 6 entries in 3 segments.
 
-The same options always give the same run. `--servers` sets the size of each cluster, `--loss` the percentage of packets lost, and `--packets` prints all the traffic. `--help` has the defaults. The exit code is 2 for a bad option, and 1 if the run stalls, which would be a bug. A million translations in 36,000 segments take about 10 seconds and 430 MB. Traffic grows with the square of `--servers`, since every peer answers a server that's catching up: 1,000 servers take about 3 seconds, and 2,000 about 20.
+The same options always give the same run. `--servers` sets the size of each cluster, `--loss` the percentage of packets lost, and `--packets` prints all the traffic. `--brief` leaves out the events and the waits. `--help` has the defaults. The exit code is 2 for a bad option or plan, and 1 if the run stalls, which would be a bug. A million translations in 36,000 segments take about 10 seconds and 430 MB. Traffic grows with the square of `--servers`, since every peer answers a server that's catching up: 1,000 servers take about 3 seconds, and 2,000 about 20.
+
+## Running a plan
+`--plan FILE` runs your own calendar. Each line is a time and an action, and blank lines and those that start with `#` are skipped. Lines happen in time order, and ties in file order. Times and durations are seconds from 0 to 86400, with three decimals at most. Cities and languages are spelled as the report prints them.
+
+| Action | What happens |
+|-|-|
+| `approve CITY DOCUMENT LANGUAGE` | That office approves it, even while it's down. Documents run from 1 to 999999999 |
+| `sit CITY` | A sitting begins, and lasts until the next one |
+| `bid CITY` | The city bids once, as in a race |
+| `crash sequencer` | The newest segment's sequencer stops |
+| `crash server N DURATION` | One of the newest segment's servers is down for a while. They count from 0 |
+| `lose server N` | One of them is lost for good |
+| `crash CITY DURATION` | Its mover and its office go down |
+| `cut CITY DURATION` | It's cut off |
+
+    $ cat week.txt
+    # One week, two cities.
+    0 sit Strasbourg
+    0.5 approve Strasbourg 12 French
+    2 sit Brussels
+    2 approve Brussels 12 German
+    3 crash Luxembourg 0.5
+    3.25 bid Luxembourg
+    4 approve Luxembourg 7 Polish
+    $ tmp/main --plan week.txt --loss 0
+    Events
+      2.000s  Brussels bids to follow segment 0
+      2.047s  segment 0 ends with 2 entries, and the next is in Brussels
+      3.000s  Luxembourg's mover crashes, and is down for 500ms
+      3.250s  line 7 of the plan is skipped
+
+    Chain
+      segment 0  Strasbourg  sealed  positions 0-1
+      segment 1  Brussels    open    position 2
+
+    Entries
+      0  segment 0  Strasbourg  document 12 in French
+      1  segment 0  Strasbourg  document 12 in German
+      2  segment 1  Brussels    document 7 in Polish
+
+    Sittings
+      Strasbourg from 0.000s: 1 approved, 1 logged there, longest wait 0.009s
+      Brussels from 2.000s: 2 approved, 1 logged there, longest wait 0.036s
+
+    Every office has read the same 3 entries in 2 segments.
+
+The sitting city bids until it has the log, and again whenever the log is taken away. It doesn't bid while it's down, or while its office is reading a segment in that city. A bid that's under way when its sitting ends may still win.
+
+A translation counts in the sitting in which any city first approved it, if one had begun. It's "logged there" if its segment is in the sitting's city. Its wait runs from that approval until the office that gave it has read it in the log.
+
+A crash, loss or bid on a machine that's down is skipped, and so is a loss that would leave no majority. A plan with a bad line runs nothing, and the error names the first one.
+
+With a plan, `--translations`, `--moves`, `--crashes` and `--partitions` default to 0. If you give them, the random ones are spread over their usual period or the plan's, whichever is longer. The plan's lasts until its last line and its last outage are over. A quiet simulated day takes 2 to 3 seconds, and a plan of a million lines about 8 seconds and 400 MB.
 
 ## How it works
 A segment's **sequencer** orders translations, and acknowledges each once a majority of the segment's **servers** holds it. It has no disk, and never restarts.
@@ -48,6 +101,7 @@ Each city's **office** reads a segment to its end before it follows the link. So
 | segment, parliament | The nodes together. The main claims are below `Parliament` |
 | history, proofs/ | The laws that the proofs rest on |
 | network, outages, simulation | The simulated world |
+| plan, sittings | Reading a plan, and the record of each sitting |
 | report, main | The command |
 
 ## What's proved
@@ -58,7 +112,9 @@ These hold of the node code that the command runs, for any number of servers and
 - A segment acknowledges nothing beyond its recorded end, before or after that end is recorded.
 - Every link that's announced for a segment is the same one, and no office follows any other.
 - The next segment is in the same city, or in one that bid to follow that segment. So recoveries alone never move the log.
-- Bids and approvals come only from the simulator, and each counts for just the city that it names. No timeout, packet or crash leads a node to make one.
+- Bids and approvals come only from the simulator, and each counts for just the city that it names. No node makes one by itself.
+- Apart from `bid` lines and random incidents, only the city that's sitting bids, and not while its office is reading a segment in that city. No city bids while it's down.
+- A run with sittings exits with 0 only if the open segment is in the city of the plan's latest sitting.
 - What each office has read is the start of that one log, with nothing skipped, and it only grows.
 - An office submits the earliest of its approvals that it hasn't yet read in the log, and no other. It drops none.
 - Whichever minority of a segment's servers is lost, one that's left has all of that segment's part of the log on disk.
@@ -68,13 +124,15 @@ These hold of the node code that the command runs, for any number of servers and
 - A server or a mover that hears a link records it. A server that has the link and the entries answers a reader with the rest of the entries, and then with the link. An office takes both when they reach it.
 - A run exits with 0 only if every office has adopted every link and read the whole log, and that log has every translation that an office approved. The last segment then has a running sequencer and no sealed server, and no city is partway through closing it. A run that stalls exits with 1.
 
-The proofs take it that nodes follow these rules, that the network forges nothing, and that a step's writes reach the disk before its message leaves. A server that loses its disk never comes back. A segment's machines start once, blank, when the link to it is first announced. The proofs stop at the run's outcome and its exit code, and don't cover the printed text.
+The proofs take it that nodes follow these rules, that the network forges nothing, and that a step's writes reach the disk before its message leaves. A server that loses its disk never comes back. A segment's machines start once, blank, when the link to it is first announced. The proofs start from the plan as it was read, and stop at the run's outcome and its exit code. They don't cover the printed text.
 
 ## What's only tested
 - Progress: once the trouble stops, every approved translation gets in, and every office reaches the last segment and reads it all, even without a minority of each segment's servers. A run that always stalled would satisfy the proofs.
 - That a segment gets a successor once a city sets out to close it, unless that city crashes. That a bid with no rival gets the log, and how long each city waits before it starts a recovery.
-- That the simulator has the translations and the trouble that the options ask for, and when it calls a run stalled.
+- That a sitting city does bid, and keeps on until it has the log.
+- Reading a plan, that each of its lines happens on time, and which are skipped.
+- That the simulator has the translations and the trouble that the options ask for and no others, and when it calls a run stalled.
 - That the faults which it reports really happen, for as long as it says. A machine that's down hears and sends nothing, a crash reaches the node that it names, and nothing that's sent during a cut-off gets into or out of that city.
-- The options and the printed report, including that its events, chain and entries agree with each other.
+- The options and the printed report, including that its events, chain and entries agree with each other, and each sitting's counts and waits.
 
-Indexes and arithmetic are checked at run time. The tests also stage particular races by hand, and audit the rules from outside on hostile and simulated networks, down to what each server's copy holds.
+Indexes and arithmetic are checked at run time. The tests also stage particular races by hand, and audit the rules from outside on hostile and simulated networks, down to what each server's copy holds. They do so under generated plans too.

@@ -376,3 +376,42 @@ test "skipped lines are told, and a sitting with no approvals has no wait" with 
     expect run_plan(plan, "--loss 0") == CommandResult { stdout }
   })
 }
+
+test "the plan in README.md" with scenarios {
+  plan = """
+    # One week, two cities.
+    0 sit Strasbourg
+    0.5 approve Strasbourg 12 French
+    2 sit Brussels
+    2 approve Brussels 12 German
+    3 crash Luxembourg 0.5
+    3.25 bid Luxembourg
+    4 approve Luxembourg 7 Polish
+    """
+  stdout = """
+    Events
+      2.000s  Brussels bids to follow segment 0
+      2.047s  segment 0 ends with 2 entries, and the next is in Brussels
+      3.000s  Luxembourg's mover crashes, and is down for 500ms
+      3.250s  line 7 of the plan is skipped
+
+    Chain
+      segment 0  Strasbourg  sealed  positions 0-1
+      segment 1  Brussels    open    position 2
+
+    Entries
+      0  segment 0  Strasbourg  document 12 in French
+      1  segment 0  Strasbourg  document 12 in German
+      2  segment 1  Brussels    document 7 in Polish
+
+    Sittings
+      Strasbourg from 0.000s: 1 approved, 1 logged there, longest wait 0.009s
+      Brussels from 2.000s: 2 approved, 1 logged there, longest wait 0.036s
+
+    Every office has read the same 3 entries in 2 segments.
+
+    """
+  with_tool(() => {
+    expect run_plan(plan, "--loss 0") == CommandResult { stdout }
+  })
+}
