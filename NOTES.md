@@ -1,7 +1,7 @@
 # Notes
 
 ## Open questions about the spec
-None.
+- **May a false stall be mended in runs with no plan?** If a city bids and crashes, and the only server that heard its seal is then lost for good, the log is healthy, but the run waits on that seal, says that it stalled and exits 1. `--seed 285 --translations 0 --moves 0 --crashes 2 --partitions 0 --loss 60` shows it, as does about one seed in 850 with those options. With a plan, such a run settles. Without one it still stalls, since those runs have to print what they always have. Dropping `has_plan` from src/simulation.stet, and `is_given` from its claim, would mend it, and would also end a few other runs one recovery sooner.
 
 ## Rules that must always hold
 1. An acknowledged translation keeps its position for good.

@@ -29,7 +29,7 @@ A parliament's log of approved translations moves between Strasbourg, Brussels a
 
     Every office has read the same 6 entries in 3 segments.
 
-The same options always give the same run. `--servers` sets the size of each cluster, `--loss` the percentage of packets lost, and `--packets` prints all the traffic. `--brief` leaves out the events and the waits. `--help` has the defaults. The exit code is 2 for a bad option or plan, and 1 if the run stalls, which would be a bug. A million translations in 36,000 segments take about 10 seconds and 430 MB. Traffic grows with the square of `--servers`, since every peer answers a server that's catching up: 1,000 servers take about 3 seconds, and 2,000 about 20.
+The same options always give the same run. `--servers` sets the size of each cluster, `--loss` the percentage of packets lost, and `--packets` prints all the traffic. `--brief` leaves out the events and the waits. `--help` has the defaults. The exit code is 2 for a bad option or plan, and 1 if the run stalls, which would be a bug. One rare false stall is known, only in runs with no plan, and NOTES.md describes it. A million translations in 36,000 segments take about 10 seconds and 430 MB. Traffic grows with the square of `--servers`, since every peer answers a server that's catching up: 1,000 servers take about 3 seconds, and 2,000 about 20.
 
 ## Running a plan
 `--plan FILE` runs your own calendar. Each line is a time and an action, and blank lines and those that start with `#` are skipped. Lines happen in time order, and ties in file order. Times and durations are seconds from 0 to 86400, with three decimals at most. Cities and languages are spelled as the report prints them.
@@ -122,7 +122,7 @@ These hold of the node code that the command runs, for any number of servers and
 
 "Everyone adopts it" is proved in two parts, neither of which says that the packets ever get through.
 - A server or a mover that hears a link records it. A server that has the link and the entries answers a reader with the rest of the entries, and then with the link. An office takes both when they reach it.
-- A run exits with 0 only if every office has adopted every link and read the whole log, and that log has every translation that an office approved. The last segment then has a running sequencer and no sealed server, and no city is partway through closing it. A run that stalls exits with 1.
+- A run exits with 0 only if every office has adopted every link and read the whole log, and that log has every translation that an office approved. The last segment then has a running sequencer, no server of it is sealed (with a plan, none that survives), and no city is partway through closing it. A run that stalls exits with 1.
 
 The proofs take it that nodes follow these rules, that the network forges nothing, and that a step's writes reach the disk before its message leaves. A server that loses its disk never comes back. A segment's machines start once, blank, when the link to it is first announced. The proofs start from the plan as it was read, and stop at the run's outcome and its exit code. They don't cover the printed text.
 

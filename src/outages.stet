@@ -11,6 +11,10 @@ pub fn Outages.is_up(self, machine: Machine, now: Duration) -> Bool {
   not @destroyed.has(machine) and not (@down_until.get(machine) is some(end) and now < end)
 }
 
+pub fn Outages.is_lost(self, segment: Size, seat: Seat) -> Bool {
+  @destroyed.has(:server(segment, seat))
+}
+
 pub fn Outages.take_down(edit self, machine: Machine, until: Duration) {
   edit end = @down_until.get_or_insert(machine, until)
   end = max(end, until)

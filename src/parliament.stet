@@ -2,7 +2,7 @@
 // plays the network, and may deliver any message to any node, late, repeatedly or never.
 import ./history { final_link_was_wanted, is_distinct }
 import ./office { Office }
-import ./protocol { City, Link, Message, Node, Run, Translation }
+import ./protocol { City, Link, Message, Node, Run, Seat, Translation }
 import ./segment { Segment, Step, a_survivor_holds_permanent_entries }
 
 pub const first_home = City.strasbourg
@@ -153,10 +153,12 @@ pub spec fn Parliament.has_converged(self) -> Bool {
 }
 
 // The last segment can take translations, and no city is partway through closing it.
-pub spec fn Parliament.is_at_rest(self) -> Bool {
+pub spec fn Parliament.is_at_rest(self, is_lost: fn(Seat) -> Bool) -> Bool {
   @segments.last() is some(last)
     and last.sequencer is not none
-    and (every server in last.servers { server.promised is none and server.link is none })
+    and (every seat, server in last.servers {
+      is_lost(seat) or (server.promised is none and server.link is none)
+    })
     and every mover in last.movers { mover.phase is not :sealing(_, _) | :proposing(_, _) }
 }
 
