@@ -1,7 +1,7 @@
 # Notes
 
 ## Open questions about the spec
-- **May a false stall be mended in runs with no plan?** If a city bids and crashes, and the only server that heard its seal is then lost for good, the log is healthy, but the run waits on that seal, says that it stalled and exits 1. `--seed 285 --translations 0 --moves 0 --crashes 2 --partitions 0 --loss 60` shows it, as does about one seed in 850 with those options. With a plan, such a run settles. Without one it still stalls, since those runs have to print what they always have. Dropping `has_plan` from src/simulation.stet, and `is_given` from its claim, would mend it, and would also end a few other runs one recovery sooner.
+- **Is it right to skip a `cancel` once the city has asked the servers to accept it as the next home?** The ticket has a bid under way until the city hears that it has won or lost. But once that proposal is sent, usually 10 to 40 ms into a bid, a majority may have accepted it, or a rival may find it and carry it through. The city can't tell, so calling it off could break rule 5 or rule 11. Such a `cancel` is skipped, even if the proposal was in fact lost, and the bid goes on. So is a `cancel` of that city's later bids for the same segment, even after a crash, since the first proposal may still win. `1 bid Brussels` and `1.04 cancel Brussels`, with `--loss 0`, show it.
 
 ## Rules that must always hold
 1. An acknowledged translation keeps its position for good.
@@ -13,7 +13,9 @@
 7. Losing a minority of a segment's servers loses no entry.
 8. A run with sittings that exits 0 leaves the open segment in the last sitting's city.
 9. The log never moves to a city that didn't bid. Apart from `bid` lines and random incidents, only the city that's sitting bids.
-10. Under any plan, rules 1 to 7 hold, and every approved translation gets in once.
+10. Under any plan, whatever it cancels, rules 1 to 7 hold, and every approved translation gets in once.
+11. A bid that Events reports as cancelled never moves the log.
+12. A run exits 0 only if a majority of the open segment's servers survives, and none of the survivors is sealed.
 
 ## Other rules
 - The log starts in Strasbourg. All of a segment's servers, and its sequencer, are in its home city.
@@ -32,6 +34,7 @@
 - The machines inside a city that's cut off still reach each other. A cut-off stops only the packets that are sent while it lasts, so a repeated one can still arrive up to a second into it.
 - A crash or a bid that falls on a machine that's already down doesn't happen, so a run may show fewer than were asked for.
 - The simulator never destroys so many of a segment's servers that no majority is left, though any number may be down for a while.
+- A seal on a server that's lost for good holds up no run. One on a server that's only down does, until the segment has been replaced.
 - Packets stop being lost at random a second after the period in which translations and incidents are scheduled, or after the plan's period if that's longer, so even `--loss 100` finishes. A run has stalled if a simulated minute then passes with no office reading a new entry, or adopting a link that was made before the losses stopped.
 - In a plan, any run of spaces or tabs separates words, and a line may be indented, even a comment. A number has no sign or exponent, and a point needs a digit on each side.
 - A line of the plan comes before anything else that's due at the same instant. So a random translation at 0 s belongs to a sitting that begins at 0 s.
@@ -39,3 +42,6 @@
 - A sequencer that a seal has stopped counts as down, so `crash sequencer` is then skipped. A `cut` is never skipped, and cuts that overlap last until the later one ends.
 - The sitting city decides whether to bid every 50 ms, counting from 0 s, so a shorter sitting may make no bid. Its bid takes the place of a recovery of its own that's still sealing, but waits for any other attempt that it has under way.
 - Random translations count in the sittings like the plan's. If a run stalls, the waits leave out the translations that their offices never read.
+- A cancelled bid keeps its rank among its rivals, so the recovery that it becomes can beat a rival that the bid would have beaten.
+- A city has heard that its bid lost once it hears of another link, a server turns it down for a later attempt, or it takes up a rival's proposal in place of its own. A `cancel` is then skipped. Until then it takes effect, even if the segment already has a successor.
+- A city's bid to follow a segment in that same city takes the log from no one, so a `cancel` of it is skipped.
