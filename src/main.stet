@@ -39,7 +39,7 @@ fn Options.settings(self) -> Settings {
 }
 
 fn read_plan(options: Options) -> Plan {
-  file = options.plan else return Plan.absent()
+  file = options.plan else return Plan.empty()
   var lines = List<Text>()
 
   // Bytes that aren't UTF-8 make a word unknown, and do no harm in a comment.

@@ -415,3 +415,23 @@ test "the plan in README.md" with scenarios {
     expect run_plan(plan, "--loss 0") == CommandResult { stdout }
   })
 }
+
+test "a lost server's seal doesn't hold up a run with no plan" with scenarios {
+  arguments = "--seed 285 --translations 0 --moves 0 --crashes 2 --partitions 0 --loss 60"
+  stdout = """
+    Events
+      0.195s  Strasbourg bids to follow segment 0
+      0.197s  Strasbourg's mover crashes, and is down for 900ms
+      0.461s  server 1 of segment 0 is lost for good
+
+    Chain
+      segment 0  Strasbourg  open    empty
+
+    Entries
+      none
+
+    Every office has read the same 0 entries in 1 segment.
+
+    """
+  with_tool(() => { expect run_command(arguments) == CommandResult { stdout } })
+}

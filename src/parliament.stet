@@ -156,6 +156,7 @@ pub spec fn Parliament.has_converged(self) -> Bool {
 pub spec fn Parliament.is_at_rest(self, is_lost: fn(Seat) -> Bool) -> Bool {
   @segments.last() is some(last)
     and last.sequencer is not none
+    and 2 * last.servers.count(server => not is_lost(server.seat)) > @server_count
     and (every seat, server in last.servers {
       is_lost(seat) or (server.promised is none and server.link is none)
     })

@@ -13,7 +13,7 @@ pub type Action =
 
 pub data Line { number: Size, at: Duration, action: Action }
 
-pub type Plan { pub readonly lines: List<Line> = [], pub readonly is_given: Bool = true }
+pub type Plan { pub readonly lines: List<Line> = [] }
   // The lines are in time order, and ties are in file order.
   claim every j in 0..@lines.size {
     every i in 0..j { not @lines[j].is_before(@lines[i]) }
@@ -37,8 +37,7 @@ pub data BadLine { number: Size, problem: Problem }
 const max_seconds = 86_400
 const max_document = 999_999_999
 
-// For a run without --plan.
-pub fn Plan.absent() -> Plan { Plan { is_given: false } }
+pub fn Plan.empty() -> Plan { Plan {} }
 
 // Fails at the first bad line.
 pub fn Plan.parse(lines: [Text], server_count: Size) -> Plan {

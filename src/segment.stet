@@ -2,7 +2,7 @@
 // and returns the message that it sends.
 import ./history { History, majorities_meet, may_send, stays_lawful }
 import ./mover { Mover }
-import ./protocol { City, Message, Node, Proposal, Seat }
+import ./protocol { City, Message, Node, Proposal, Seat, is_majority }
 import ./sequencer { Sequencer }
 import ./server { Server }
 
@@ -44,9 +44,10 @@ pub fn Segment.new(home: City, start: Size, server_count: Size) -> Segment {
 }
 
 // A move is under way from when it begins, even if no server has heard of it yet. A seal on a
-// server that's lost for good stops nothing, and nothing will ever undo it.
+// server that's lost for good stops nothing while a majority survives, and nothing will undo it.
 pub fn Segment.is_undisturbed(self, is_lost: fn(Seat) -> Bool) -> Bool {
   @sequencer is not none
+    and is_majority(@servers.count(server => not is_lost(server.seat)), @servers.size)
     and @servers.all(server => not server.is_sealed() or is_lost(server.seat))
     and @movers.all(mover => mover.phase is :watching)
 }

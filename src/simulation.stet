@@ -64,7 +64,6 @@ type Simulation {
   calm_at: Duration,     // No trouble starts after this.
   to_come: Deque<Line>,  // The rest of the plan.
   last_to_sit: City?,
-  has_plan: Bool,
   sittings: Sittings = Sittings(),
   now: Duration = 0s,
   outages: Outages = Outages(),
@@ -81,9 +80,7 @@ const stall_limit = 1m
 pub fn run(settings: Settings, plan: Plan, watch: fn(Duration, Packet)) -> Outcome {
   claim if result.is_settled { result.parliament.has_converged() }
   claim if result.is_settled {
-    result.parliament.is_at_rest(seat => {
-      plan.is_given and result.outages.is_lost(result.parliament.chain.size, seat)
-    })
+    result.parliament.is_at_rest(seat => result.outages.is_lost(result.parliament.chain.size, seat))
   }
 
   claim if result.is_settled and plan.last_to_sit() is some(city) {
@@ -117,7 +114,7 @@ pub fn run(settings: Settings, plan: Plan, watch: fn(Duration, Packet)) -> Outco
   }
 }
 
-fn Simulation.new(settings: Settings, plan: Plan = Plan.absent()) -> Simulation {
+fn Simulation.new(settings: Settings, plan: Plan = Plan.empty()) -> Simulation {
   incidents = settings.moves + settings.crashes + settings.partitions
   span = max(max(40ms * settings.translations, 500ms * incidents), plan.period())
   calm_at = span + 1s
@@ -128,7 +125,6 @@ fn Simulation.new(settings: Settings, plan: Plan = Plan.absent()) -> Simulation 
     calm_at,
     to_come: Deque.of(plan.lines),
     last_to_sit: plan.last_to_sit(),
-    has_plan: plan.is_given,
   }
 
   for number in 0..settings.translations {
@@ -160,13 +156,11 @@ fn Simulation.schedule_within(edit self, span: Duration, task: Task) {
   @schedule(@now + delay, task)
 }
 
-// A run with no plan still waits on a lost server's seal, so that it prints what it always has. See
-// the open question in NOTES.md.
 fn Simulation.is_settled(self) -> Bool {
   newest = @parliament.segments[@parliament.chain.size]
   @now >= @calm_at
     and (@last_to_sit is none or @last_to_sit == newest.home)
-    and newest.is_undisturbed(seat => @has_plan and @outages.is_lost(@parliament.chain.size, seat))
+    and newest.is_undisturbed(seat => @outages.is_lost(@parliament.chain.size, seat))
     and @parliament.is_caught_up()
 }
 

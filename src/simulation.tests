@@ -4,7 +4,7 @@ import ./samples { french, plan_of }
 // Runs a simulation, and checks that it kept every rule and got every translation to every office.
 fn audited(settings: Settings) -> Outcome {
   var audit = Audit(), submitters = Map<Translation, Node>()
-  outcome = run(settings, Plan.absent(), (_, packet) => {
+  outcome = run(settings, Plan.empty(), (_, packet) => {
     audit.observe(packet)
     if packet.message is :submit(translation) { submitters[translation] = packet.sender }
   })
@@ -153,7 +153,7 @@ fn Outcome.reported_aim(self, city: City, segment: Size, now: Duration) -> City?
 test "a city that proposes a new link asks for the home that the events said it would" {
   var first_proposed = Map<(Size, Link), (City, Duration)>()
   settings = Settings { seed: each(0..10), translations: 500, moves: 200, loss: 60 }
-  outcome = run(settings, Plan.absent(), (at, packet) => {
+  outcome = run(settings, Plan.empty(), (at, packet) => {
     if packet.message is :propose(proposal) {
       _ = first_proposed.get_or_insert((packet.segment, proposal.link), (proposal.ballot.city, at))
     }
@@ -253,7 +253,7 @@ test "a run hasn't settled while its last segment is sealed, or has no sequencer
 }
 
 test "a seal on one server holds a run up while that server is down, but not once it's lost" {
-  var simulation = Simulation(quiet, plan_of(""))
+  var simulation = Simulation(quiet)
   simulation.run_to_end((_, _) => {})
   ticket = simulation.parliament.next_ticket
   simulation.request_move(:brussels)
@@ -262,6 +262,17 @@ test "a seal on one server holds a run up while that server is down, but not onc
   simulation.crash_server(0, 1, 1s)
   expect not simulation.is_settled()
   expect simulation.destroy_if_spare(0, 1) and simulation.is_settled()
+}
+
+test "a run hasn't settled unless a majority of the last segment's servers survives" {
+  (servers, spares) = each((1, 0), (2, 0), (3, 1), (4, 1), (5, 2))
+  var simulation = Simulation(Settings { ..quiet, servers })
+  simulation.run_to_end((_, _) => {})
+  for seat in 0..servers {
+    // No run loses so many, so this overstates the cluster's size.
+    expect simulation.outages.destroy_if_spare(0, seat, server_count: 99)
+    expect simulation.is_settled() == (seat < spares)
+  }
 }
 
 // The tests below check that the faults which a run reports really happen.
@@ -462,7 +473,7 @@ test "however many crashes overlap, a city crashes only within 50 ms of its own 
   var bid_at = Map<City, Duration>()
   for (at, event) in run(
     Settings { seed: each(0..4), crashes: 500 },
-    Plan.absent(),
+    Plan.empty(),
     (_, _) => {},
   ).events {
     if event is :move_requested(city, _) { bid_at[city] = at }
@@ -498,7 +509,7 @@ test "with every packet lost, no server hears anything until a second after the 
 
   // Three incidents are spread over 1.5 s.
   settings = Settings { moves: 1, crashes: 1, partitions: 1, loss: 100 }
-  _ = run(settings, Plan.absent(), (at, packet) => if packet.sender is :server(_) {
+  _ = run(settings, Plan.empty(), (at, packet) => if packet.sender is :server(_) {
     first_answer = first_answer else at
   })
 
