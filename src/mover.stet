@@ -13,6 +13,8 @@ pub type Mover {
   pub readonly server_count: Size,
   pub readonly home: City,      // Where the segment is, and so where a recovery keeps the log.
   pub readonly ballot: Ballot,  // This is on disk, so that no ballot is used twice.
+  // This is on disk too, since a proposal can still win after its mover has crashed.
+  pub readonly has_proposed_own_city: Bool = false,
   pub readonly phase: Phase = :watching,
   waited: Size = 0,  // Ticks since the phase began, or since the last heartbeat while watching.
 }
@@ -29,7 +31,12 @@ pub fn Mover.crash(edit self) {
 
 // A new mover that has nothing but this one's disk.
 pub spec fn Mover.restarted(self) -> Mover {
-  Mover { server_count: @server_count, home: @home, ballot: @ballot }
+  Mover {
+    server_count: @server_count,
+    home: @home,
+    ballot: @ballot,
+    has_proposed_own_city: @has_proposed_own_city,
+  }
 }
 
 fn Mover.enter(edit self, take phase: Phase) {
@@ -49,6 +56,17 @@ pub fn Mover.begin(edit self, destination: City) -> Message {
   @ballot.round += 1
   @enter(:sealing(destination, List<Report?>.filled(@server_count, none)))
   :seal(@ballot)
+}
+
+// Turns the city's bid to take the log into a recovery, and returns whether it could. It's too late
+// once any attempt has proposed this city, since a majority may have accepted that link, or a rival
+// may carry it through. The ballot stays the same, so that no rival is interrupted.
+pub fn Mover.cancel_bid(edit self) -> Bool {
+  if @home == @ballot.city or @has_proposed_own_city { return false }
+  :sealing(destination, _) = edit @phase else return false
+  if destination != @ballot.city { return false }
+  destination = @home
+  true
 }
 
 // Whether a city that's sitting should bid now. A bid takes the place of a recovery that's still
@@ -126,6 +144,7 @@ fn Mover.count_report(edit self, seat: Seat, report: Report) -> Message? {
   reports[seat] = report
   if not is_majority(reports.count(each => each is not none), @server_count) { return none }
   link = link_to_propose(reports, destination)
+  if link.home == @ballot.city { @has_proposed_own_city = true }
   @enter(:proposing(link, List.filled(@server_count, false)))
   :propose(Proposal { ballot: @ballot, link })
 }

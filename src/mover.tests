@@ -89,3 +89,66 @@ test "a mover that hears of a rival's link adopts it, passes it on, and doesn't 
   for _ in 0..30 { expect mover.tick() == :linked(link) }
   expect mover.begin(:brussels) == :linked(link)
 }
+
+test "a cancelled bid goes on as a recovery, with the same ballot and reports" {
+  var mover = sealing(1)
+  ballot = ballot_of(1, :brussels)
+  _ = mover.hear(0, 7)
+  expect mover.cancel_bid()
+  expect not mover.cancel_bid()
+  expect mover.tick() == :seal(ballot)
+  expect mover.hear(1, 5)
+    == :propose(Proposal { ballot, link: Link { length: 7, home: :strasbourg } })
+}
+
+fn Mover.expect_cannot_cancel(edit self) {
+  before = copy self
+  expect not @cancel_bid()
+  expect self == before
+}
+
+test "only a city's own bid to take the log from another can be cancelled" {
+  (home, destination) = each(
+    (City.strasbourg, City.strasbourg),
+    (City.strasbourg, City.luxembourg),
+    (City.brussels, City.brussels),
+  )
+  var mover = Mover(:brussels, home, 3)
+  mover.expect_cannot_cancel()
+  _ = mover.begin(destination)
+  mover.expect_cannot_cancel()
+}
+
+test "a bid is over once its city crashes or hears that it has lost" {
+  var mover = sealing(2, server_count: 1)
+  rival = bid(1, :luxembourg, 0)
+  match each(0..4) {
+    0 => mover.crash()
+    1 => _ = mover.receive(:outbid(:brussels, ballot_of(2, :luxembourg)))
+    2 => _ = mover.receive(:linked(rival.link))
+    else => _ = mover.hear(0, 0, rival)
+  }
+
+  mover.expect_cannot_cancel()
+}
+
+test "a city that has proposed itself can't cancel, even a renewed bid or one after a crash" {
+  var mover = sealing(1, server_count: 1)
+  expect mover.hear(0, 0) == :propose(bid(1, :brussels, 0))
+  mover.expect_cannot_cancel()
+
+  for _ in 0..10 { _ = mover.tick() }
+  expect mover.tick() == :seal(ballot_of(2, :brussels))
+  mover.expect_cannot_cancel()
+
+  mover.crash()
+  _ = mover.begin(:brussels)
+  mover.expect_cannot_cancel()
+}
+
+test "a city that has only proposed other homes can cancel its next bid" {
+  var mover = sealing(2, server_count: 1)
+  expect mover.hear(0, 0, bid(1, each(City.strasbourg, City.luxembourg), 0)) is some(:propose(_))
+  _ = mover.begin(:brussels)
+  expect mover.cancel_bid()
+}

@@ -186,6 +186,12 @@ pub fn Parliament.request_move(edit self, city: City) {
   @step(segment, :city(city), :begin_move(city, city))
 }
 
+// Returns false if the city has no bid that it can call off. Only the segment that its office is
+// reading can have one, since its mover hears every link that its office does.
+pub fn Parliament.cancel_bid(edit self, city: City) -> Bool {
+  @segments[@offices[Int(city)].segment()].cancel_bid(city)
+}
+
 pub fn Parliament.tick_city(edit self, city: City) {
   @step(@offices[Int(city)].segment(), :city(city), :tick(:city(city)))
   @send_requests(city)

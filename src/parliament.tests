@@ -147,6 +147,24 @@ test "an office that has every entry but lacks the last link hasn't caught up" {
   parliament.expect_everyone_sees([(1, :brussels)], [1])
 }
 
+test "a cancelled bid recovers the log where it is, with the entry that its seal found" {
+  var parliament = with_one_copy()
+  parliament.request_move(:brussels)
+  parliament.flush((_, node) => node is not :server(1) | :server(2))
+  expect parliament.cancel_bid(:brussels)
+  parliament.settle()
+  parliament.expect_everyone_sees([(1, :strasbourg)], [1])
+}
+
+test "a bid that one server has accepted can't be cancelled, since a recovery may complete it" {
+  var parliament = Parliament(3)
+  parliament.request_move(:brussels)
+  parliament.flush((packet, node) => packet.message is not :propose(_) or node == :server(0))
+  expect not parliament.cancel_bid(:brussels)
+  parliament.settle(lost: :city(:brussels))
+  expect parliament.chain == [Link { length: 0, home: :brussels }]
+}
+
 // Takes one step of a hostile network. It mostly delivers a recent packet, but may pick any that
 // was ever sent, and may hand it to the wrong node.
 fn Parliament.meddle(edit self, edit rng: random.Rng) {

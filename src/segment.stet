@@ -109,6 +109,9 @@ pub fn Segment.record_bid(edit self, city: City) {
   @past = proof_only(@past.after_bid(city))
 }
 
+// Returns false if the city has no bid that it can call off.
+pub fn Segment.cancel_bid(edit self, city: City) -> Bool { @movers[Int(city)].cancel_bid() }
+
 pub proof fn majority_holds_permanent_entries(segment: Segment) {
   require segment.past.settled > 0
 
