@@ -5,6 +5,7 @@ pub type Action =
   | approve(City, Translation)
   | sit(City)
   | bid(City)
+  | cancel(City)
   | crash_sequencer
   | crash_server(Seat, downtime: Duration)
   | lose_server(Seat)
@@ -79,7 +80,7 @@ pub fn Plan.last_to_sit(self) -> City? {
 fn Action.downtime(self) -> Duration {
   match self {
     :crash_server(_, downtime) | :crash_city(_, downtime) | :cut(_, downtime) => downtime
-    :approve(_, _) | :sit(_) | :bid(_) | :crash_sequencer | :lose_server(_) => 0s
+    :approve(_, _) | :sit(_) | :bid(_) | :cancel(_) | :crash_sequencer | :lose_server(_) => 0s
   }
 }
 
@@ -89,6 +90,7 @@ fn parse_action(words: [Str], server_count: Size) -> Action {
       :approve(parse_city(city), parse_translation(document, language))
     ["sit", city] => :sit(parse_city(city))
     ["bid", city] => :bid(parse_city(city))
+    ["cancel", city] => :cancel(parse_city(city))
     ["crash", "sequencer"] => :crash_sequencer
     ["crash", "server", seat, downtime] =>
       :crash_server(parse_seat(seat, server_count), parse_seconds(downtime))

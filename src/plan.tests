@@ -7,6 +7,7 @@ test action_of {
   "approve Strasbourg 999999999 French" => :approve(:strasbourg, french(999_999_999))
   "sit Strasbourg"                      => :sit(:strasbourg)
   "bid Luxembourg"                      => :bid(:luxembourg)
+  "cancel Brussels"                     => :cancel(:brussels)
   "crash sequencer"                     => :crash_sequencer
   "crash server 2 0.25"                 => :crash_server(2, 250ms)
   "lose server 0"                       => :lose_server(0)
@@ -21,6 +22,8 @@ test "a bad line is refused, with its reason" {
     ("1 Bid Brussels", Problem.bad_words),
     ("1 bid", Problem.bad_words),
     ("1 bid Brussels # why", Problem.bad_words),
+    ("1 cancel", Problem.bad_words),
+    ("1 cancel Brussels 5", Problem.bad_words),
     ("1 approve Brussels 1", Problem.bad_words),
     ("1 crash sequencer 1", Problem.bad_words),
     ("1 crash server 1", Problem.bad_words),
@@ -29,6 +32,7 @@ test "a bad line is refused, with its reason" {
     ("bid Brussels", Problem.bad_seconds),
     ("1 bid brussels", Problem.bad_city),
     ("1 sit Paris", Problem.bad_city),
+    ("1 cancel Paris", Problem.bad_city),
     ("1 cut Paris 1", Problem.bad_city),
     ("1 approve Brussels 1 french", Problem.bad_language),
     ("1 approve Brussels 0 French", Problem.bad_document),

@@ -40,6 +40,7 @@ fn event_lines(outcome: Outcome) -> List<Text> {
 fn describe_event(event: Event) -> Text {
   match event {
     :move_requested(city, segment) => "{city.title} bids to follow segment {segment}"
+    :bid_cancelled(city, segment) => "{city.title} cancels its bid to follow segment {segment}"
     :timed_out(city, segment) => "{city.title} times out, and tries to recover segment {segment}"
     :bid_renewed(city, segment, bidder) =>
       "{city.title} times out, and renews {bidder.title}'s bid to follow segment {segment}"

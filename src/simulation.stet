@@ -27,6 +27,7 @@ pub data Settings {
 // What's worth telling of a run.
 pub type Event =
   | move_requested(City, segment: Size)
+  | bid_cancelled(City, segment: Size)
   | timed_out(City, segment: Size)  // The city tired of waiting, and began a recovery.
   | bid_renewed(City, segment: Size, bidder: City)  // It gave up on a proposal to move the log.
   | linked(segment: Size, Link)
@@ -231,6 +232,7 @@ fn Simulation.try_action(edit self, action: Action) -> Bool {
     :approve(city, translation) => @approve(city, translation)
     :sit(city) => @sittings.begin(city, @now)
     :bid(city) => @request_move(city)
+    :cancel(city) => return @cancel_bid(city)
     :crash_sequencer => @crash_sequencer(segment)
     :crash_server(seat, downtime) => @crash_server(segment, seat, downtime)
     :lose_server(seat) => return @destroy_if_spare(segment, seat)
@@ -245,7 +247,7 @@ fn Simulation.try_action(edit self, action: Action) -> Bool {
 fn target(action: Action) -> Node? {
   match action {
     :approve(_, _) | :sit(_) | :cut(_, _) => none
-    :bid(city) | :crash_city(city, _) => :city(city)
+    :bid(city) | :cancel(city) | :crash_city(city, _) => :city(city)
     :crash_sequencer => :sequencer
     :crash_server(seat, _) | :lose_server(seat) => :server(seat)
   }
@@ -327,6 +329,13 @@ fn Simulation.request_move(edit self, city: City) {
   if not @outages.is_up(:city(city), @now) { return }
   @note(:move_requested(city, @parliament.offices[Int(city)].segment()))
   @parliament.request_move(city)
+}
+
+// Returns false if the city has no bid that it can call off.
+fn Simulation.cancel_bid(edit self, city: City) -> Bool {
+  if not @parliament.cancel_bid(city) { return false }
+  @note(:bid_cancelled(city, @parliament.offices[Int(city)].segment()))
+  true
 }
 
 fn Simulation.any_downtime(edit self) -> Duration { 100ms * @rng.between(1, 9) }

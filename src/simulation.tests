@@ -696,6 +696,61 @@ test "random translations count in the sittings" {
   expect outcome.sittings.map(sitting => sitting.approved.size) == [3, 7, 0]
 }
 
+// The tests below check when a cancel takes effect.
+
+test "a cancel that can't take effect is skipped, and changes nothing" {
+  text = each(
+    "1 bid Brussels",                                      // It has won.
+    "1 cut Brussels 1\n1 bid Brussels\n1 bid Luxembourg",  // It has lost.
+    "2.96 bid Brussels",                                   // It has proposed itself.
+    "1 cut Brussels 5",                                    // It's recovering.
+    "1 cut Brussels 5\n1 bid Brussels\n2 cancel Brussels",
+    "1 cut Brussels 5\n1 bid Brussels\n2 crash Brussels 0",
+    "1 cut Brussels 5\n1 bid Brussels\n2 crash Brussels 2",
+    "1 bid Brussels\n3 bid Brussels",  // It has the log already.
+    "3 bid Luxembourg",
+    "3 sit Brussels",  // It hasn't bid yet.
+  )
+  skipped = (3s, Event.skipped(text.lines().size + 1))
+  events = planned("{text}\n3 cancel Brussels").events
+  expect events.has(skipped)
+  expect events.filter(timed => timed != skipped) == planned(text).events
+}
+
+test "a race's bids can be cancelled" {
+  var simulation = Simulation(plan_only, plan_of("1 cancel Brussels\n1 cancel Luxembourg"))
+  simulation.cut_off(:strasbourg, 2s)
+  simulation.perform(:race)
+  simulation.run_to_end((_, _) => {})
+  expect simulation.events.count(((_, event)) => event is :bid_cancelled(_, 0)) == 2
+  expect simulation.is_settled()
+    and simulation.parliament.chain == [Link { length: 0, home: :strasbourg }]
+}
+
+test "a city that hasn't heard that it lost can still cancel" {
+  outcome = planned("1 cut Brussels 5\n1 bid Brussels\n2 bid Luxembourg\n3 cancel Brussels")
+  expect outcome.events.has((3s, :bid_cancelled(:brussels, 0)))
+  expect outcome.homes() == [City.strasbourg, :luxembourg]
+}
+
+test "at each moment of a bid, a cancel either keeps the log at home or is skipped" {
+  seed = each(0..3)
+  trouble =
+    each(List<Text>(), ["cut Brussels 1"], ["bid Brussels"], ["crash Brussels 0", "bid Brussels"])
+  for ms in 0..90 {
+    lines = (trouble + ["cancel Brussels"]).map(action => "0.{ms.zero_pad(3)} {action}").join("\n")
+    outcome = planned("0 bid Brussels\n{lines}", Settings { ..plan_only, seed })
+    is_cancelled = outcome.events.has((1ms * ms, :bid_cancelled(:brussels, 0)))
+    if is_cancelled { expect outcome.homes() == [City.strasbourg, :strasbourg] }
+    if not is_cancelled and trouble.is_empty() {
+      expect outcome.homes() == [City.strasbourg, :brussels]
+    }
+
+    // The seal and its answers take 5 to 20 ms each way.
+    if not (10 < ms <= 40) { expect is_cancelled == (ms <= 10) }
+  }
+}
+
 // The tests below try whole plans, against what the plan's own words say must come of them.
 
 type Hundredths = Int where 0 <= it <= 300
