@@ -177,6 +177,7 @@ fn Parliament.meddle(edit self, edit rng: random.Rng) {
     2..=5 => @approve(city, french(rng.below(20)))
     6..=8 => @tick_sequencer(segment)
     9..=19 => @tick_city(city)
+    20..=22 => _ = @cancel_bid(city)
     else => if @next_ticket > 0 {
       reach = if rng.chance(0.1) { @next_ticket } else { min(@next_ticket, 2 * @server_count) }
       ticket = @next_ticket - 1 - rng.below(reach)

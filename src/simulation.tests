@@ -760,6 +760,7 @@ type Step =
   | approve(City, document: Few)
   | sit(City)
   | bid(City)
+  | cancel(City)
   | crash_sequencer
   | crash_server(seat: Few, Hundredths)
   | lose_server(seat: Few)
@@ -773,6 +774,7 @@ fn Step.words(self, servers: ServerCount) -> Text {
     :approve(city, document) => "approve {city.title} {document + 1} French"
     :sit(city) => "sit {city.title}"
     :bid(city) => "bid {city.title}"
+    :cancel(city) => "cancel {city.title}"
     :crash_sequencer => "crash sequencer"
     :crash_server(seat, time) => "crash server {seat % servers} {seconds(time)}"
     :lose_server(seat) => "lose server {seat % servers}"
@@ -811,9 +813,17 @@ fn expect_plan_is_kept(unsorted: [(Hundredths, Step)], settings: Settings) {
   expect outcome.parliament.offices.all(office => Set.of(office.log) == approved)
   homes = outcome.homes()
   if sittings.last() is some(last) { expect homes.last() == last.0 }
+
+  // The log moves only to a city that bid for it, and that didn't cancel afterwards.
+  var bids = Set<(City, Size)>()
+  for (_, event) in outcome.events {
+    if event is :move_requested(city, number) { bids.add((city, number)) }
+    :bid_cancelled(city, number) = event else continue
+    expect bids.swap_remove((city, number)) and homes[number] != city
+  }
+
   for number, link in outcome.parliament.chain {
-    expect link.home == homes[number]
-      or outcome.events.any(((_, event)) => event == :move_requested(link.home, number))
+    expect link.home == homes[number] or bids.has((link.home, number))
   }
 
   // Random incidents bid too, and the events don't tell their bids apart.
@@ -845,6 +855,25 @@ test "any plan keeps the rules among random incidents" (
   crashes: Few,
 ) {
   expect_plan_is_kept(steps, Settings { seed, translations: 0, moves, crashes, loss: 20 })
+}
+
+// Here the lines fall within 0.3 s, so that cancels and faults land in the middle of the bids.
+test "any plan keeps the rules while rivals bid and cancel" (
+  steps: List<(Hundredths, Step)>,
+  bids: List<(Hundredths, City, Few)>,
+  seed: Int,
+  spares: Few,
+) {
+  var crowded = List<(Hundredths, Step)>()
+  for (at, step) in steps { crowded.push((at % 30, step)) }
+  for (at, city, delay) in bids {
+    crowded.push((at % 26, :bid(city)))
+    crowded.push((at % 26 + delay, :cancel(city)))
+  }
+
+  for loss in [0, 50] {
+    expect_plan_is_kept(crowded, Settings { ..plan_only, seed, servers: spares + 1, loss })
+  }
 }
 
 test "a run settles after the only server that heard a crashed city's bid is lost" {
