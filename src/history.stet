@@ -8,7 +8,7 @@ part proofs/history
 pub spec data History {
   server_count: Int,
   home: City,
-  bidders: SpecSet<City>,  // The cities that have asked to have the next segment.
+  bidders: SpecSet<City>,  // The cities that have bid for the next segment, and not cancelled.
   sent: SpecSet<Message>,
   order: List<Translation>,  // What the sequencer has asked the servers to store.
   settled: Int,              // How much of that is permanent, by an acknowledgment or by the link.
@@ -50,6 +50,20 @@ pub spec fn History.after(self, output: Message?) -> History {
 
 pub spec fn History.after_bid(self, city: City) -> History {
   History { ..self, bidders: @bidders.with_key(city) }
+}
+
+pub spec fn History.after_cancel(self, city: City) -> History {
+  History { ..self, bidders: @bidders.without(city) }
+}
+
+// Some mover has asked the servers to put the next segment in this city.
+pub spec fn History.was_proposed(self, city: City) -> Bool {
+  any proposal: Proposal { @has(:propose(proposal)) and proposal.link.home == city }
+}
+
+// Only a city's own mover can be the first to propose moving the log there.
+pub spec fn History.may_propose(self, mover: City, destination: City) -> Bool {
+  destination == mover or destination == @home or @was_proposed(destination)
 }
 
 // The log stays where it is, or goes to a city that has asked for it.
@@ -176,6 +190,8 @@ pub spec fn History.has_grounds_for(self, message: Message) -> Bool {
       and @order.is_prefix_of(@order[..run.offset] + run.entries)
       and @is_valid_order(@order[..run.offset] + run.entries)
     :acknowledged(run) => run.is_part_of(@order) and @is_stored(run.end())
+    :propose(proposal) =>
+      @vouches_for(message) and @may_propose(proposal.ballot.city, proposal.link.home)
     :linked(link) => @is_final(link)
     else => @vouches_for(message)
   }

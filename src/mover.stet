@@ -47,7 +47,10 @@ fn Mover.enter(edit self, take phase: Phase) {
 pub fn Mover.begin(edit self, destination: City) -> Message {
   claim @ballot.city == old @ballot.city and may_send(:city(@ballot.city), result)
   claim every past: History {
-    if past.is_lawful() and (old self).fits(past) and past.may_go_to(destination) {
+    if past.is_lawful()
+        and (old self).fits(past)
+        and past.may_go_to(destination)
+        and past.may_propose(@ballot.city, destination) {
       past.allows(result) and @fits(past.after(result))
     }
   }
@@ -62,6 +65,15 @@ pub fn Mover.begin(edit self, destination: City) -> Message {
 // once any attempt has proposed this city, since a majority may have accepted that link, or a rival
 // may carry it through. The ballot stays the same, so that no rival is interrupted.
 pub fn Mover.cancel_bid(edit self) -> Bool {
+  spec city = old @ballot.city
+  spec was_bidding = old @phase is :sealing(aim, _) and aim == city and city != old @home
+  claim result == (was_bidding and not old @has_proposed_own_city)
+  claim if result {
+    @ballot == old @ballot and @phase is :sealing(aim, _) and aim == @home
+  } else {
+    self == old self
+  }
+
   if @home == @ballot.city or @has_proposed_own_city { return false }
   :sealing(destination, _) = edit @phase else return false
   if destination != @ballot.city { return false }
@@ -200,10 +212,12 @@ pub spec fn Mover.fits(self, past: History) -> Bool {
     and (every proposal: Proposal {
       not (@may_yet_use(proposal.ballot) and past.has(:propose(proposal)))
     })
+    and (if @ballot.city != @home and past.was_proposed(@ballot.city) { @has_proposed_own_city })
     and match @phase {
       :watching => true
-      :sealing(destination, reports) =>
-        past.may_go_to(destination) and past.has_reports(reports, @ballot)
+      :sealing(destination, reports) => past.may_go_to(destination)
+        and past.may_propose(@ballot.city, destination)
+        and past.has_reports(reports, @ballot)
       :proposing(link, votes) => {
         proposal = Proposal { ballot: @ballot, link }
         past.has(:propose(proposal)) and past.has_votes(votes, proposal)

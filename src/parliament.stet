@@ -75,7 +75,8 @@ pub type Parliament {
   }
   claim every _, packet in @in_flight { was_sent(packet, @segments) }
 
-// The log only ever moves to a city that bid for it while it was in the segment that it leaves.
+// The log only ever moves to a city that bid for it while it was in the segment that it leaves,
+// and that hasn't cancelled since.
 pub proof fn moves_only_to_a_bidder(parliament: Parliament, number: Size) {
   require number < parliament.chain.size
 
@@ -189,6 +190,15 @@ pub fn Parliament.request_move(edit self, city: City) {
 // Returns false if the city has no bid that it can call off. Only the segment that its office is
 // reading can have one, since its mover hears every link that its office does.
 pub fn Parliament.cancel_bid(edit self, city: City) -> Bool {
+  // It calls off no other city's bid, and none for another segment.
+  claim every number, before in old @segments {
+    every bidder: City {
+      @segments[number].past.bidders.has(bidder)
+        == (before.past.bidders.has(bidder)
+          and not (result and bidder == city and number == @offices[Int(city)].segment()))
+    }
+  }
+
   @segments[@offices[Int(city)].segment()].cancel_bid(city)
 }
 
@@ -224,8 +234,8 @@ fn Parliament.step(edit self, segment: Size, sender: Node, step: Step) {
     segment < @segments.size and @segments[segment].past.has(received)
   }
 
-  proved require if step is :begin_move(_, destination) {
-    segment < @segments.size and @segments[segment].past.may_go_to(destination)
+  proved require if step is :begin_move(city, destination) {
+    destination == city and segment < @segments.size and @segments[segment].past.may_go_to(city)
   }
 
   claim every number, before in old @segments { before.past.leads_to(@segments[number].past) }

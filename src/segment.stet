@@ -55,7 +55,10 @@ pub fn Segment.is_undisturbed(self, is_lost: fn(Seat) -> Bool) -> Bool {
 pub fn Segment.step(edit self, step: Step) -> Message? {
   // The network invents nothing.
   proved require if step is :receive(_, message) { @past.has(message) }
-  proved require if step is :begin_move(_, destination) { @past.may_go_to(destination) }
+  proved require if step is :begin_move(city, destination) {
+    @past.may_go_to(destination) and @past.may_propose(city, destination)
+  }
+
   claim identical(@past, (old @past).after(result)) and (old @past).leads_to(@past)
   claim result is not some(:submit(_))
   claim if step is :crash(node) { result is none and @has_crashed(node, old self) }
@@ -110,7 +113,14 @@ pub fn Segment.record_bid(edit self, city: City) {
 }
 
 // Returns false if the city has no bid that it can call off.
-pub fn Segment.cancel_bid(edit self, city: City) -> Bool { @movers[Int(city)].cancel_bid() }
+pub fn Segment.cancel_bid(edit self, city: City) -> Bool {
+  claim identical(@past, if result { (old @past).after_cancel(city) } else { old @past })
+  claim if result { city != @home }
+
+  if not @movers[Int(city)].cancel_bid() { return false }
+  @past = proof_only(@past.after_cancel(city))
+  true
+}
 
 pub proof fn majority_holds_permanent_entries(segment: Segment) {
   require segment.past.settled > 0

@@ -10,6 +10,7 @@ spec fn Step.node(self) -> Node {
 // What one node sends can't make another node wrong.
 proof fn others_still_fit(segment: Segment, sender: Node, output: Message?) {
   require may_send(sender, output), segment.past.leads_to(segment.past.after(output))
+  require segment.past.allows(output)
 
   spec next = segment.past.after(output)
   claim every server in segment.servers { sender == :server(server.seat) or server.fits(next) }
