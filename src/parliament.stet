@@ -171,13 +171,24 @@ pub fn Parliament.is_caught_up(self) -> Bool {
     and @offices.all(office => office.chain == @chain and office.log == @offices[0].log)
 }
 
+// The city has bid to follow the segment, and hasn't cancelled since.
+pub spec fn Parliament.has_bid(self, city: City, segment: Int) -> Bool {
+  0 <= segment < @segments.size and @segments[segment].past.bidders.has(city)
+}
+
+pub spec fn Parliament.has_same_bids(self, other: Parliament) -> Bool {
+  every segment: Int {
+    every city: City { @has_bid(city, segment) == other.has_bid(city, segment) }
+  }
+}
+
 // The city tries to close the latest segment that it knows of, and bring the log to itself.
 pub fn Parliament.request_move(edit self, city: City) {
   // It bids for no other city, and for no other segment.
-  claim every number, before in old @segments {
+  claim every number: Int {
     every bidder: City {
-      @segments[number].past.bidders.has(bidder)
-        == (before.past.bidders.has(bidder)
+      @has_bid(bidder, number)
+        == ((old self).has_bid(bidder, number)
           or (bidder == city and number == @offices[Int(city)].segment()))
     }
   }
@@ -191,10 +202,10 @@ pub fn Parliament.request_move(edit self, city: City) {
 // reading can have one, since its mover hears every link that its office does.
 pub fn Parliament.cancel_bid(edit self, city: City) -> Bool {
   // It calls off no other city's bid, and none for another segment.
-  claim every number, before in old @segments {
+  claim every number: Int {
     every bidder: City {
-      @segments[number].past.bidders.has(bidder)
-        == (before.past.bidders.has(bidder)
+      @has_bid(bidder, number)
+        == ((old self).has_bid(bidder, number)
           and not (result and bidder == city and number == @offices[Int(city)].segment()))
     }
   }
@@ -203,15 +214,20 @@ pub fn Parliament.cancel_bid(edit self, city: City) -> Bool {
 }
 
 pub fn Parliament.tick_city(edit self, city: City) {
+  claim @has_same_bids(old self)
+
   @step(@offices[Int(city)].segment(), :city(city), :tick(:city(city)))
   @send_requests(city)
 }
 
 pub fn Parliament.tick_sequencer(edit self, segment: Size) {
+  claim @has_same_bids(old self)
+
   @step(segment, :sequencer, :tick(:sequencer))
 }
 
 pub fn Parliament.crash(edit self, segment: Size, node: Node) {
+  claim @has_same_bids(old self)
   claim @segments[segment].has_crashed(node, (old @segments)[segment])
 
   @step(segment, node, :crash(node))
@@ -219,6 +235,8 @@ pub fn Parliament.crash(edit self, segment: Size, node: Node) {
 
 // The packet stays in flight until it's discarded.
 pub fn Parliament.deliver(edit self, ticket: Ticket, node: Node) {
+  claim @has_same_bids(old self)
+
   packet = @in_flight.get(ticket) else panic("a discarded packet was delivered")
   @step(packet.segment, node, :receive(node, packet.message))
 
@@ -238,6 +256,7 @@ fn Parliament.step(edit self, segment: Size, sender: Node, step: Step) {
     destination == city and segment < @segments.size and @segments[segment].past.may_go_to(city)
   }
 
+  claim @has_same_bids(old self)
   claim every number, before in old @segments { before.past.leads_to(@segments[number].past) }
   claim every number, before in old @segments {
     identical(@segments[number].past.bidders, before.past.bidders)
@@ -269,6 +288,8 @@ fn Parliament.tell_office(edit self, city: City, packet: Packet) -> Bool {
 }
 
 fn Parliament.send_requests(edit self, city: City) {
+  claim @has_same_bids(old self)
+
   // It sends just what the office asks for, about the segment that the office has reached.
   spec office = (old @offices)[Int(city)]
   claim @next_ticket == old @next_ticket + office.requests().size

@@ -4,7 +4,7 @@ import ./mover { Mover }
 import ./network { Network, Percent }
 import ./office { Office }
 import ./outages { Outages }
-import ./parliament { Packet, Parliament, Ticket }
+import ./parliament { Packet, Parliament, Ticket, moves_only_to_a_bidder }
 import ./plan { Action, Line, Plan }
 import ./protocol { City, Language, Link, Node, Seat, Translation }
 import ./segment { Segment }
@@ -73,6 +73,22 @@ type Simulation {
   sequencers: List<Size> = [0],  // The segments whose sequencers may still be running.
   events: List<(Duration, Event)> = [],
 }
+  // The events tell of every bid that can still move the log.
+  claim every segment: Int {
+    every city: City {
+      if @parliament.has_bid(city, segment) { bid_stands(@events, city, segment) }
+    }
+  }
+
+// The events say that the city bid to follow the segment, and not that it cancelled afterwards.
+pub spec fn bid_stands(events: [(Duration, Event)], city: City, segment: Int) -> Bool {
+  last = events.last() else return false
+  match last.1 {
+    :move_requested(bidder, number) if bidder == city and number == segment => true
+    :bid_cancelled(bidder, number) if bidder == city and number == segment => false
+    else => bid_stands(events[..events.size - 1], city, segment)
+  }
+}
 
 const tick_period = 50ms
 const stall_limit = 1m
@@ -88,6 +104,14 @@ pub fn run(settings: Settings, plan: Plan, watch: fn(Duration, Packet)) -> Outco
     result.parliament.segments.last()?.home == city
   }
 
+  // A bid that the events report as cancelled never moves the log.
+  claim every number, link in result.parliament.chain {
+    link.home == result.parliament.segments[number].home
+      or bid_stands(result.events, link.home, number)
+  } by {
+    moves_only_to_a_bidder(result.parliament, number)
+  }
+
   // No timeout, packet or crash makes a node bid for the log or approve a translation by itself.
   claim never uses Segment.record_bid except [Simulation.request_move]
   claim never uses Office.approve except [Simulation.approve]
@@ -98,6 +122,7 @@ pub fn run(settings: Settings, plan: Plan, watch: fn(Duration, Packet)) -> Outco
     Simulation.try_action,
     Simulation.perform,
   ]
+  claim never uses Mover.cancel_bid except [Simulation.try_action]
   claim never uses Sittings.begin except [Simulation.try_action]
 
   // There's no other way to submit a translation.
@@ -220,6 +245,7 @@ fn Simulation.follow_plan(edit self, watch: fn(Duration, Packet)) {
 // Returns false if the action can't happen.
 fn Simulation.try_action(edit self, action: Action) -> Bool {
   claim before Simulation.request_move(_, city) { action == :bid(city) }
+  claim before Parliament.cancel_bid(_, city) { action == :cancel(city) }
   claim if action is :sit(city) {
     @sittings.current_city() == city
   } else {
@@ -305,7 +331,13 @@ fn Simulation.perform(edit self, task: Task) {
 
 fn Simulation.any_city(edit self) -> City { City.all[@rng.below(City.all.size)] }
 
-fn Simulation.note(edit self, event: Event) { @events.push((@now, event)) }
+fn Simulation.note(edit self, event: Event) {
+  proved require if event is :bid_cancelled(city, segment) {
+    not @parliament.has_bid(city, segment)
+  }
+
+  @events.push((@now, event))
+}
 
 fn Simulation.approve(edit self, city: City, translation: Translation) {
   @parliament.approve(city, translation)
