@@ -29,7 +29,7 @@ A parliament's log of approved translations moves between Strasbourg, Brussels a
 
     Every office has read the same 6 entries in 3 segments.
 
-The same options always give the same run. `--servers` sets the size of each cluster, `--loss` the percentage of packets lost, and `--packets` prints all the traffic. `--brief` leaves out the events and the waits. `--help` has the defaults. The exit code is 2 for a bad option or plan, and 1 if the run stalls, which would be a bug. One rare false stall is known, only in runs with no plan, and NOTES.md describes it. A million translations in 36,000 segments take about 10 seconds and 430 MB. Traffic grows with the square of `--servers`, since every peer answers a server that's catching up: 1,000 servers take about 3 seconds, and 2,000 about 20.
+The same options always give the same run. `--servers` sets the size of each cluster, `--loss` the percentage of packets lost, and `--packets` prints all the traffic. `--brief` leaves out the events and the waits. `--help` has the defaults. The exit code is 2 for a bad option or plan, and 1 if the run stalls, which would be a bug. A million translations in 36,000 segments take about 10 seconds and 430 MB. Traffic grows with the square of `--servers`, since every peer answers a server that's catching up: 1,000 servers take about 3 seconds, and 2,000 about 20.
 
 ## Running a plan
 `--plan FILE` runs your own calendar. Each line is a time and an action, and blank lines and those that start with `#` are skipped. Lines happen in time order, and ties in file order. Times and durations are seconds from 0 to 86400, with three decimals at most. Cities and languages are spelled as the report prints them.
@@ -39,6 +39,7 @@ The same options always give the same run. `--servers` sets the size of each clu
 | `approve CITY DOCUMENT LANGUAGE` | That office approves it, even while it's down. Documents run from 1 to 999999999 |
 | `sit CITY` | A sitting begins, and lasts until the next one |
 | `bid CITY` | The city bids once, as in a race |
+| `cancel CITY` | Its bid to take the log from another city becomes a recovery |
 | `crash sequencer` | The newest segment's sequencer stops |
 | `crash server N DURATION` | One of the newest segment's servers is down for a while. They count from 0 |
 | `lose server N` | One of them is lost for good |
@@ -78,6 +79,8 @@ The same options always give the same run. `--servers` sets the size of each clu
 
 The sitting city bids until it has the log, and again whenever the log is taken away. It doesn't bid while it's down, or while its office is reading a segment in that city. A bid that's under way when its sitting ends may still win.
 
+`cancel` calls off such a bid, or one that a `bid` line or a random incident made, and Events says `Brussels cancels its bid to follow segment 0`. The log goes on in a new segment where it already is, unless another bid wins. A city that's still sitting bids again. The line is skipped if the city is down or has no such bid under way. It's also skipped once the city has asked that segment's servers to accept it as the next home (step 3 below), since that link may already be final.
+
 A translation counts in the sitting in which any city first approved it, if one had begun. It's "logged there" if its segment is in the sitting's city. Its wait runs from that approval until the office that gave it has read it in the log.
 
 A crash, loss or bid on a machine that's down is skipped, and so is a loss that would leave no majority. A plan with a bad line runs nothing, and the error names the first one.
@@ -112,7 +115,8 @@ These hold of the node code that the command runs, for any number of servers and
 - A segment acknowledges nothing beyond its recorded end, before or after that end is recorded.
 - Every link that's announced for a segment is the same one, and no office follows any other.
 - The next segment is in the same city, or in one that bid to follow that segment. So recoveries alone never move the log.
-- Bids and approvals come only from the simulator, and each counts for just the city that it names. No node makes one by itself.
+- A bid that the events report as cancelled never moves the log. If the log moves to a city, the events have that city's bid for that segment, with no cancel after it.
+- Bids, cancels and approvals come only from the simulator, and each counts for just the city that it names. No node makes one by itself.
 - Apart from `bid` lines and random incidents, only the city that's sitting bids, and not while its office is reading a segment in that city. No city bids while it's down.
 - A run with sittings exits with 0 only if the open segment is in the city of the plan's latest sitting.
 - What each office has read is the start of that one log, with nothing skipped, and it only grows.
@@ -122,14 +126,15 @@ These hold of the node code that the command runs, for any number of servers and
 
 "Everyone adopts it" is proved in two parts, neither of which says that the packets ever get through.
 - A server or a mover that hears a link records it. A server that has the link and the entries answers a reader with the rest of the entries, and then with the link. An office takes both when they reach it.
-- A run exits with 0 only if every office has adopted every link and read the whole log, and that log has every translation that an office approved. The last segment then has a running sequencer, no server of it is sealed (with a plan, none that survives), and no city is partway through closing it. A run that stalls exits with 1.
+- A run exits with 0 only if every office has adopted every link and read the whole log, and that log has every translation that an office approved. The last segment then has a running sequencer, a majority of its servers survives, none of the survivors is sealed, and no city is partway through closing it. Every run checks all that before it ends, and one that stalls exits with 1.
 
 The proofs take it that nodes follow these rules, that the network forges nothing, and that a step's writes reach the disk before its message leaves. A server that loses its disk never comes back. A segment's machines start once, blank, when the link to it is first announced. The proofs start from the plan as it was read, and stop at the run's outcome and its exit code. They don't cover the printed text.
 
 ## What's only tested
-- Progress: once the trouble stops, every approved translation gets in, and every office reaches the last segment and reads it all, even without a minority of each segment's servers. A run that always stalled would satisfy the proofs.
+- Progress: once the trouble stops, every approved translation gets in, whatever was cancelled, and every office reaches the last segment and reads it all, even without a minority of each segment's servers. A run that always stalled would satisfy the proofs.
 - That a segment gets a successor once a city sets out to close it, unless that city crashes. That a bid with no rival gets the log, and how long each city waits before it starts a recovery.
 - That a sitting city does bid, and keeps on until it has the log.
+- That the recovery which a cancelled bid becomes does finish, and that other cities' bids go on.
 - Reading a plan, that each of its lines happens on time, and which are skipped.
 - That the simulator has the translations and the trouble that the options ask for and no others, and when it calls a run stalled.
 - That the faults which it reports really happen, for as long as it says. A machine that's down hears and sends nothing, a crash reaches the node that it names, and nothing that's sent during a cut-off gets into or out of that city.
