@@ -115,8 +115,8 @@ These hold of the node code that the command runs, for any number of servers and
 - A segment acknowledges nothing beyond its recorded end, before or after that end is recorded.
 - Every link that's announced for a segment is the same one, and no office follows any other.
 - The next segment is in the same city, or in one that bid to follow that segment. So recoveries alone never move the log.
-- A bid that the events report as cancelled never moves the log. If the log moves to a city, the events have that city's bid for that segment, with no cancel after it.
-- Bids, cancels and approvals come only from the simulator, and each counts for just the city that it names. No node makes one by itself.
+- A bid that the events report as cancelled never moves the log. If the log moves to a city, the events have that city's bid for that segment, with no cancel after it. Only a `cancel` line cancels a bid.
+- Bids and approvals come only from the simulator, and each counts for just the city that it names. No node makes one by itself.
 - Apart from `bid` lines and random incidents, only the city that's sitting bids, and not while its office is reading a segment in that city. No city bids while it's down.
 - A run with sittings exits with 0 only if the open segment is in the city of the plan's latest sitting.
 - What each office has read is the start of that one log, with nothing skipped, and it only grows.
