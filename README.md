@@ -115,27 +115,31 @@ These hold of the node code that the command runs, for any number of servers and
 - A segment acknowledges nothing beyond its recorded end, before or after that end is recorded.
 - Every link that's announced for a segment is the same one, and no office follows any other.
 - The next segment is in the same city, or in one that bid to follow that segment. So recoveries alone never move the log.
-- A bid that the events report as cancelled never moves the log. If the log moves to a city, the events have that city's bid for that segment, with no cancel after it. Only a `cancel` line cancels a bid.
-- Bids and approvals come only from the simulator, and each counts for just the city that it names. No node makes one by itself.
-- Apart from `bid` lines and random incidents, only the city that's sitting bids, and not while its office is reading a segment in that city. No city bids while it's down.
-- A run with sittings exits with 0 only if the open segment is in the city of the plan's latest sitting.
+- A bid that the events report as cancelled never moves the log. The city has to bid again to get it.
+- No node bids, cancels or approves by itself. Only the simulator has it do so.
+- A bid for a sitting comes only from the city that's sitting, and not while its office is reading a segment in that city. No city bids while it's down.
 - What each office has read is the start of that one log, with nothing skipped, and it only grows.
 - An office submits the earliest of its approvals that it hasn't yet read in the log, and no other. It drops none.
 - Whichever minority of a segment's servers is lost, one that's left has all of that segment's part of the log on disk.
 - A server or a mover that crashes keeps its disk and nothing else. A sequencer that has stopped never runs again.
-
-"Everyone adopts it" is proved in two parts, neither of which says that the packets ever get through.
 - A server or a mover that hears a link records it. A server that has the link and the entries answers a reader with the rest of the entries, and then with the link. An office takes both when they reach it.
-- A run exits with 0 only if every office has adopted every link and read the whole log, and that log has every translation that an office approved. The last segment then has a running sequencer, a majority of its servers survives, none of the survivors is sealed, and no city is partway through closing it. Every run checks all that before it ends, and one that stalls exits with 1.
 
-The proofs take it that nodes follow these rules, that the network forges nothing, and that a step's writes reach the disk before its message leaves. A server that loses its disk never comes back. A segment's machines start once, blank, when the link to it is first announced. The proofs start from the plan as it was read, and stop at the run's outcome and its exit code. They don't cover the printed text.
+Every run checks the following before it ends. It's proved that a run exits with 0 only if they all hold, and with 1 if it stalls. That runs don't stall is only tested.
+- Every office has adopted every link and read the whole log, and that log has every translation that an office approved.
+- If the plan has sittings, the open segment is in the city of the last one.
+- The open segment has a running sequencer, a majority of its servers survives, none of the survivors is sealed, and no city is partway through closing it.
+
+The proofs take it that nodes follow these rules, that the network forges nothing, and that a step's writes reach the disk before its message leaves. A server that loses its disk never comes back. A segment's machines start once, blank, when the link to it is first announced.
+
+The proofs don't show that the simulator does what your plan and options say, or that it's right about which machines are down or lost. Nor do they cover the printed text.
 
 ## What's only tested
 - Progress: once the trouble stops, every approved translation gets in, whatever was cancelled, and every office reaches the last segment and reads it all, even without a minority of each segment's servers. A run that always stalled would satisfy the proofs.
 - That a segment gets a successor once a city sets out to close it, unless that city crashes. That a bid with no rival gets the log, and how long each city waits before it starts a recovery.
 - That a sitting city does bid, and keeps on until it has the log.
 - That the recovery which a cancelled bid becomes does finish, and that other cities' bids go on.
-- Reading a plan, that each of its lines happens on time, and which are skipped.
+- Reading a plan, that each of its lines happens on time, and which are skipped. That includes handing each `approve` to the office that it names.
+- That apart from `bid` lines and random incidents, only the sitting city bids, and that only a `cancel` line cancels a bid.
 - That the simulator has the translations and the trouble that the options ask for and no others, and when it calls a run stalled.
 - That the faults which it reports really happen, for as long as it says. A machine that's down hears and sends nothing, a crash reaches the node that it names, and nothing that's sent during a cut-off gets into or out of that city.
 - The options and the printed report, including that its events, chain and entries agree with each other, and each sitting's counts and waits.
