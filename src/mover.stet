@@ -136,6 +136,9 @@ pub fn Mover.receive(edit self, message: Message) -> Message? {
 
   claim if message is :linked(link) { @phase == :done(link) }
 
+  // Nothing that it hears makes it content with a segment that it has set out to close.
+  claim if @phase is :watching { old @phase is :watching }
+
   match message {
     :sealed(seat, ballot, report) if ballot == @ballot => return @count_report(seat, report)
     :accepted(seat, proposal) => return @count_vote(seat, proposal)

@@ -182,6 +182,23 @@ pub spec fn Parliament.has_same_bids(self, other: Parliament) -> Bool {
   }
 }
 
+pub spec fn Parliament.is_engaged(self, city: City, segment: Int) -> Bool {
+  0 <= segment < @segments.size and @segments[segment].is_engaged(city)
+}
+
+// No city has given up on closing a segment.
+pub spec fn Parliament.stays_engaged(self, before: Parliament) -> Bool {
+  @stays_engaged_except(none, before)
+}
+
+pub spec fn Parliament.stays_engaged_except(self, crashed: Node?, before: Parliament) -> Bool {
+  every segment: Int {
+    every city: City {
+      if before.is_engaged(city, segment) and crashed != :city(city) { @is_engaged(city, segment) }
+    }
+  }
+}
+
 // The city tries to close the latest segment that it knows of, and bring the log to itself.
 pub fn Parliament.request_move(edit self, city: City) {
   // It bids for no other city, and for no other segment.
@@ -192,6 +209,8 @@ pub fn Parliament.request_move(edit self, city: City) {
           or (bidder == city and number == @offices[Int(city)].segment()))
     }
   }
+
+  claim @stays_engaged(old self) and @is_engaged(city, @offices[Int(city)].segment())
 
   segment = @offices[Int(city)].segment()
   @segments[segment].record_bid(city)
@@ -210,24 +229,26 @@ pub fn Parliament.cancel_bid(edit self, city: City) -> Bool {
     }
   }
 
+  claim @stays_engaged(old self)
+
   @segments[@offices[Int(city)].segment()].cancel_bid(city)
 }
 
 pub fn Parliament.tick_city(edit self, city: City) {
-  claim @has_same_bids(old self)
+  claim @has_same_bids(old self) and @stays_engaged(old self)
 
   @step(@offices[Int(city)].segment(), :city(city), :tick(:city(city)))
   @send_requests(city)
 }
 
 pub fn Parliament.tick_sequencer(edit self, segment: Size) {
-  claim @has_same_bids(old self)
+  claim @has_same_bids(old self) and @stays_engaged(old self)
 
   @step(segment, :sequencer, :tick(:sequencer))
 }
 
 pub fn Parliament.crash(edit self, segment: Size, node: Node) {
-  claim @has_same_bids(old self)
+  claim @has_same_bids(old self) and @stays_engaged_except(node, old self)
   claim @segments[segment].has_crashed(node, (old @segments)[segment])
 
   @step(segment, node, :crash(node))
@@ -235,7 +256,7 @@ pub fn Parliament.crash(edit self, segment: Size, node: Node) {
 
 // The packet stays in flight until it's discarded.
 pub fn Parliament.deliver(edit self, ticket: Ticket, node: Node) {
-  claim @has_same_bids(old self)
+  claim @has_same_bids(old self) and @stays_engaged(old self)
 
   packet = @in_flight.get(ticket) else panic("a discarded packet was delivered")
   @step(packet.segment, node, :receive(node, packet.message))
@@ -257,6 +278,8 @@ fn Parliament.step(edit self, segment: Size, sender: Node, step: Step) {
   }
 
   claim @has_same_bids(old self)
+  claim @stays_engaged_except(if step is :crash(node) { node } else { none }, old self)
+  claim if step is :begin_move(city, _) { @is_engaged(city, segment) }
   claim every number, before in old @segments { before.past.leads_to(@segments[number].past) }
   claim every number, before in old @segments {
     identical(@segments[number].past.bidders, before.past.bidders)
@@ -288,7 +311,7 @@ fn Parliament.tell_office(edit self, city: City, packet: Packet) -> Bool {
 }
 
 fn Parliament.send_requests(edit self, city: City) {
-  claim @has_same_bids(old self)
+  claim @has_same_bids(old self) and @stays_engaged(old self)
 
   // It sends just what the office asks for, about the segment that the office has reached.
   spec office = (old @offices)[Int(city)]

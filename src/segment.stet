@@ -52,6 +52,11 @@ pub fn Segment.is_undisturbed(self, is_lost: fn(Seat) -> Bool) -> Bool {
     and @movers.all(mover => mover.phase is :watching)
 }
 
+// The city is trying to close the segment, or has heard that it's closed.
+pub spec fn Segment.is_engaged(self, city: City) -> Bool {
+  @movers.get(Int(city)) is some(mover) and mover.phase is not :watching
+}
+
 pub fn Segment.step(edit self, step: Step) -> Message? {
   // The network invents nothing.
   proved require if step is :receive(_, message) { @past.has(message) }
@@ -62,6 +67,12 @@ pub fn Segment.step(edit self, step: Step) -> Message? {
   claim identical(@past, (old @past).after(result)) and (old @past).leads_to(@past)
   claim result is not some(:submit(_))
   claim if step is :crash(node) { result is none and @has_crashed(node, old self) }
+
+  // Once a city has set out to close the segment, only its own crash lets it off.
+  claim if step is :begin_move(city, _) { @is_engaged(city) }
+  claim every city: City {
+    if (old self).is_engaged(city) and step != :crash(:city(city)) { @is_engaged(city) }
+  }
 
   spec before = self
   var output: Message? = none

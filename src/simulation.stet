@@ -79,6 +79,12 @@ type Simulation {
       if @parliament.has_bid(city, segment) { bid_stands(@events, city, segment) }
     }
   }
+  // A city sees through whatever the events say that it set out to close.
+  claim every segment: Int {
+    every city: City {
+      if has_set_out(@events, city, segment) { @parliament.is_engaged(city, segment) }
+    }
+  }
 
 // The events say that the city bid to follow the segment, and not that it cancelled afterwards.
 pub spec fn bid_stands(events: [(Duration, Event)], city: City, segment: Int) -> Bool {
@@ -88,6 +94,21 @@ pub spec fn bid_stands(events: [(Duration, Event)], city: City, segment: Int) ->
     :bid_cancelled(bidder, number) if bidder == city and number == segment => false
     else => bid_stands(events[..events.size - 1], city, segment)
   }
+}
+
+// The events say that the city set out to close the segment, and not that it crashed afterwards.
+pub spec fn has_set_out(events: [(Duration, Event)], city: City, segment: Int) -> Bool {
+  last = events.last() else return false
+  if last.1 is :city_crashed(crashed, _) and crashed == city { return false }
+  last.1.is_attempt(city, segment) or has_set_out(events[..events.size - 1], city, segment)
+}
+
+pub spec fn Event.is_attempt(self, city: City, segment: Int) -> Bool {
+  self is :move_requested(mover, number)
+      | :timed_out(mover, number)
+      | :bid_renewed(mover, number, _)
+    and mover == city
+    and number == segment
 }
 
 const tick_period = 50ms
@@ -110,6 +131,15 @@ pub fn run(settings: Settings, plan: Plan, watch: fn(Duration, Packet)) -> Outco
       or bid_stands(result.events, link.home, number)
   } by {
     moves_only_to_a_bidder(result.parliament, number)
+  }
+
+  // A segment that a city sets out to close gets a successor, unless that city crashes.
+  claim every segment: Int {
+    every city: City {
+      if result.is_settled and has_set_out(result.events, city, segment) {
+        segment < result.parliament.chain.size
+      }
+    }
   }
 
   // No timeout, packet or crash makes a node bid for the log or approve a translation by itself.
@@ -336,6 +366,12 @@ fn Simulation.note(edit self, event: Event) {
     not @parliament.has_bid(city, segment)
   }
 
+  proved require every segment: Int {
+    every city: City {
+      if event.is_attempt(city, segment) { @parliament.is_engaged(city, segment) }
+    }
+  }
+
   @events.push((@now, event))
 }
 
@@ -359,7 +395,9 @@ fn Simulation.request_move(edit self, city: City) {
   }
 
   if not @outages.is_up(:city(city), @now) { return }
-  @note(:move_requested(city, @parliament.offices[Int(city)].segment()))
+
+  // This can't call `note`, since the claims only hold again once both of these are done.
+  @events.push((@now, :move_requested(city, @parliament.offices[Int(city)].segment())))
   @parliament.request_move(city)
 }
 
@@ -416,12 +454,12 @@ fn Simulation.destroy_if_spare(edit self, segment: Size, seat: Seat) -> Bool {
 
 // The office keeps everything on disk, so it's the city's movers that lose their place.
 fn Simulation.crash_city(edit self, city: City, downtime: Duration) {
+  @note(:city_crashed(city, downtime))
   for segment in @parliament.offices[Int(city)].segment()..@parliament.segments.size {
     @parliament.crash(segment, :city(city))
   }
 
   @outages.take_down(:city(city), until: @now + downtime)
-  @note(:city_crashed(city, downtime))
 }
 
 fn Simulation.cut_off(edit self, city: City, downtime: Duration) {
