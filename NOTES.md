@@ -16,6 +16,7 @@
 10. Under any plan, whatever it cancels, rules 1 to 7 hold, and every approved translation gets in once.
 11. A bid that Events reports as cancelled never moves the log.
 12. A run exits 0 only if a majority of the open segment's servers survives, and none of the survivors is sealed.
+13. Once a city sets out to close a segment, that segment gets a successor before the run exits 0, unless the city crashes.
 
 ## Other rules
 - The log starts in Strasbourg. All of a segment's servers, and its sequencer, are in its home city.
@@ -26,6 +27,7 @@
 - An office submits one translation at a time, in the order that it approved them. It skips any that another city has got in first.
 - A recovery asks to keep the log in the same city. Strasbourg starts one after about 0.3 s without a heartbeat, Brussels after 0.5 s and Luxembourg after 0.7 s. A city that was merely cut off may so replace a healthy segment.
 - A move that loses doesn't try again, unless its city is sitting. The city adopts the winner's segment. A recovery can beat a move too, so under heavy loss a race may leave the log where it was.
+- A city that a server has turned down starts a recovery if it hears of no link within its usual wait, even if heartbeats still come.
 - A mover that gives up on a proposal starts again for the city that the proposal named, even if that's a rival.
 - When a city times out, the events call its new attempt a recovery only if it asks to keep the log where it is. Otherwise they say whose bid it renews.
 - A segment may be empty. A sealed segment's servers go on serving readers, and nothing is ever trimmed.

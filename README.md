@@ -95,6 +95,8 @@ To take the log, or to replace a silent sequencer, a city's **mover** does three
 2. It takes the longest copy among them as the segment's end.
 3. It asks the servers to accept a link, which names that end and the next home. A server first fetches any entries that it lacks. The seal doubles as Paxos's first phase, so a mover that finds a vote for a rival's link carries that link through in place of its own.
 
+A server turns a mover down if it has promised a later attempt. That mover gives way, and starts a recovery if no link follows.
+
 Each city's **office** reads a segment to its end before it follows the link. So it knows whether a translation that was never acknowledged got in, and sends it to the next segment only if it didn't.
 
 | In src/ | What it has |
@@ -129,13 +131,15 @@ Every run checks the following before it ends. It's proved that a run exits with
 - If the plan has sittings, the open segment is in the city of the last one.
 - The open segment has a running sequencer, a majority of its servers survives, none of the survivors is sealed, and no city is partway through closing it.
 
+So it's also proved that once a city sets out to close a segment, that segment gets a successor before the run exits with 0, unless the city crashes.
+
 The proofs take it that nodes follow these rules, that the network forges nothing, and that a step's writes reach the disk before its message leaves. A server that loses its disk never comes back. A segment's machines start once, blank, when the link to it is first announced.
 
 The proofs don't show that the simulator does what your plan and options say, or that it's right about which machines are down or lost. Nor do they cover the printed text.
 
 ## What's only tested
 - Progress: once the trouble stops, every approved translation gets in, whatever was cancelled, and every office reaches the last segment and reads it all, even without a minority of each segment's servers. A run that always stalled would satisfy the proofs.
-- That a segment gets a successor once a city sets out to close it, unless that city crashes. That a bid with no rival gets the log, and how long each city waits before it starts a recovery.
+- That a bid with no rival gets the log, that one which a server turned down isn't retried, and how long each city waits before it starts a recovery.
 - That a sitting city does bid, and keeps on until it has the log.
 - That the recovery which a cancelled bid becomes does finish, and that other cities' bids go on.
 - Reading a plan, that each of its lines happens on time, and which are skipped. That includes handing each `approve` to the office that it names.

@@ -7,6 +7,7 @@ pub type Phase =
   | watching
   | sealing(destination: City, reports: List<Report?>)
   | proposing(Link, votes: List<Bool>)
+  | yielding  // A server has turned it down, so it gives its rival a while to finish.
   | done(Link)
 
 pub type Mover {
@@ -85,7 +86,7 @@ pub fn Mover.cancel_bid(edit self) -> Bool {
 // sealing. Any other attempt is left to finish, since starting again at each tick would starve it.
 pub fn Mover.is_ready_to_bid(self) -> Bool {
   @home != @ballot.city and match @phase {
-    :watching => true
+    :watching | :yielding => true
     :sealing(destination, _) => destination == @home
     :proposing(_, _) | :done(_) => false
   }
@@ -99,8 +100,8 @@ table patience(city: City) -> Size {
   :luxembourg => 14
 }
 
-// Repeats the current request, in case it was lost, or gives up on a silent sequencer. It gives up
-// on a proposal too, since the only server that held its last entries may be gone.
+// Repeats the current request, in case it was lost, or gives up on a silent sequencer or rival. It
+// gives up on a proposal too, since the only server that held its last entries may be gone.
 pub fn Mover.tick(edit self) -> Message? {
   claim @ballot.city == old @ballot.city and may_send(:city(@ballot.city), result)
   claim every past: History {
@@ -118,7 +119,7 @@ pub fn Mover.tick(edit self) -> Message? {
   @waited += 1
   is_overdue = @waited > patience(@ballot.city)
   match @phase {
-    :watching => if is_overdue { @begin(@home) } else { none }
+    :watching | :yielding => if is_overdue { @begin(@home) } else { none }
     :sealing(_, _) => :seal(@ballot)
     :proposing(link, _) if is_overdue => @begin(link.home)
     :proposing(link, _) => :propose(Proposal { ballot: @ballot, link })
@@ -145,7 +146,7 @@ pub fn Mover.receive(edit self, message: Message) -> Message? {
     :heartbeat(_) if @phase is :watching => @enter(:watching)
     :outbid(_, rival) if @ballot.is_before(rival) and @phase is not :done(_) => {
       @ballot.round = rival.round
-      @enter(:watching)
+      @enter(if @phase is :watching { :watching } else { :yielding })
     }
     :linked(link) => @enter(:done(link))
     else => {}
@@ -217,7 +218,7 @@ pub spec fn Mover.fits(self, past: History) -> Bool {
     })
     and (if @ballot.city != @home and past.was_proposed(@ballot.city) { @has_proposed_own_city })
     and match @phase {
-      :watching => true
+      :watching | :yielding => true
       :sealing(destination, reports) => past.may_go_to(destination)
         and past.may_propose(@ballot.city, destination)
         and past.has_reports(reports, @ballot)

@@ -55,6 +55,28 @@ test "a mover that's outbid gives way, and bids higher next time, even after a c
   expect mover.begin(:brussels) == :seal(ballot_of(6, :brussels))
 }
 
+test "a mover that's outbid recovers the log if no link follows, whatever the sequencer says" {
+  var mover = sealing(1, server_count: 1)
+  if each(true, false) { expect mover.hear(0, 0) is some(:propose(_)) }
+  _ = mover.receive(:outbid(:brussels, ballot_of(1, :luxembourg)))
+  for _ in 0..10 {
+    expect mover.tick() is none and mover.is_ready_to_bid()
+    _ = mover.receive(:heartbeat(0))
+  }
+
+  ballot = ballot_of(2, :brussels)
+  expect mover.tick() == :seal(ballot)
+  expect mover.hear(0, 0)
+    == :propose(Proposal { ballot, link: Link { length: 0, home: :strasbourg } })
+}
+
+test "a mover that has crashed doesn't take its bid up again when it hears that it was outbid" {
+  var mover = sealing(1)
+  mover.crash()
+  _ = mover.receive(:outbid(:brussels, ballot_of(1, :luxembourg)))
+  expect mover.phase is :watching
+}
+
 test "a silent sequencer is replaced in the same city" {
   var mover = Mover(:brussels, :strasbourg, 1)
   for _ in 0..3 {

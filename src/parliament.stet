@@ -161,7 +161,7 @@ pub spec fn Parliament.is_at_rest(self, is_lost: fn(Seat) -> Bool) -> Bool {
     and (every seat, server in last.servers {
       is_lost(seat) or (server.promised is none and server.link is none)
     })
-    and every mover in last.movers { mover.phase is not :sealing(_, _) | :proposing(_, _) }
+    and every mover in last.movers { mover.phase is :watching }
 }
 
 pub fn Parliament.is_caught_up(self) -> Bool {
