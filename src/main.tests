@@ -669,3 +669,56 @@ test "a bid that's turned down leaves the log where an earlier move put it" with
     expect run_plan(plan, "--loss 0 --brief") == CommandResult { stdout }
   })
 }
+
+test "a random translation doesn't take the place of the plan's" with scenarios {
+  plan = "0 sit Strasbourg\n5 sit Brussels\n6 approve Brussels 1 French\n"
+  stdout = """
+    Chain
+      segment 0  Strasbourg  sealed  position 0
+      segment 1  Brussels    open    position 1
+
+    Entries
+      0  segment 0  Strasbourg  document 1 in German
+      1  segment 1  Brussels    document 1 in French
+
+    Sittings
+      Strasbourg from 0.000s: 1 approved, 1 logged there
+      Brussels from 5.000s: 1 approved, 1 logged there
+
+    Every office has read the same 2 entries in 2 segments.
+
+    """
+  with_tool(() => {
+    expect run_plan(plan, "--loss 0 --brief --translations 1") == CommandResult { stdout }
+  })
+}
+
+test "random translations keep their order and times, and pass over the plan's" with scenarios {
+  plan = """
+    1 approve Brussels 1 German
+    3 approve Luxembourg 1 Polish
+    3.5 approve Strasbourg 1 Polish
+    5 approve Strasbourg 2 French
+    8 approve Brussels 999999999 French
+    """
+  stdout = """
+    Chain
+      segment 0  Strasbourg  open    positions 0-7
+
+    Entries
+      0  segment 0  Strasbourg  document 1 in French
+      1  segment 0  Strasbourg  document 1 in German
+      2  segment 0  Strasbourg  document 1 in Italian
+      3  segment 0  Strasbourg  document 1 in Polish
+      4  segment 0  Strasbourg  document 2 in German
+      5  segment 0  Strasbourg  document 2 in French
+      6  segment 0  Strasbourg  document 2 in Italian
+      7  segment 0  Strasbourg  document 999999999 in French
+
+    Every office has read the same 8 entries in 1 segment.
+
+    """
+  with_tool(() => {
+    expect run_plan(plan, "--loss 0 --brief --translations 4") == CommandResult { stdout }
+  })
+}
