@@ -857,6 +857,33 @@ test "any plan keeps the rules among random incidents" (
   expect_plan_is_kept(steps, Settings { seed, translations: 0, moves, crashes, loss: 20 })
 }
 
+type Dozen = Int where 0 <= it <= 12
+
+test "random translations add just as many entries as were asked for, to any plan's" (
+  approvals: List<(Hundredths, City, Few, Language)>,
+  translations: Dozen,
+  seed: Int,
+) {
+  var text = "0 sit Strasbourg\n", named = Set<Translation>()
+  for (at, city, document, language) in approvals {
+    text += "{seconds(at)} approve {city.title} {document + 1} {language.title}\n"
+    named.add(Translation { document: document + 1, language })
+  }
+
+  outcome = planned(text, Settings { seed, translations })
+  log = outcome.parliament.offices[0].log
+  expect log.size == named.size + translations and Set.of(log).has_all(named)
+
+  // They're the first that the plan doesn't name, and are approved in that order.
+  var unnamed = List<Translation>()
+  for document in 1..=8 {
+    for language in Language.all { unnamed.push(Translation { document, language }) }
+  }
+
+  unnamed.retain(each => not named.has(each))
+  expect outcome.sittings[0].approved.filter(each => not named.has(each)) == unnamed[..translations]
+}
+
 // Here the lines fall within 0.3 s, so that cancels and faults land in the middle of the bids.
 test "any plan keeps the rules while rivals bid and cancel" (
   steps: List<(Hundredths, Step)>,
