@@ -85,7 +85,7 @@ A translation counts in the sitting in which any city first approved it, if one 
 
 A crash, loss or bid on a machine that's down is skipped, and so is a loss that would leave no majority. A plan with a bad line runs nothing, and the error names the first one.
 
-With a plan, `--translations`, `--moves`, `--crashes` and `--partitions` default to 0. If you give them, the random ones are spread over their usual period or the plan's, whichever is longer. The plan's lasts until its last line and its last outage are over. A quiet simulated day takes 2 to 3 seconds, and a plan of a million lines about 8 seconds and 400 MB.
+With a plan, `--translations`, `--moves`, `--crashes` and `--partitions` default to 0. If you give them, the random ones are spread over their usual period or the plan's, whichever is longer. The plan's lasts until its last line and its last outage are over. Random translations pass over any document and language that an `approve` line names, whenever that line is due. A quiet simulated day takes 2 to 3 seconds, and a plan of a million lines about 8 seconds and 400 MB.
 
 ## How it works
 A segment's **sequencer** orders translations, and acknowledges each once a majority of the segment's **servers** holds it. It has no disk, and never restarts.

@@ -63,6 +63,16 @@ pub fn Plan.period(self) -> Duration {
   @lines.map(line => line.at + line.action.downtime()).max() else 0s
 }
 
+// All that the plan approves, at any time and in any city.
+pub fn Plan.translations(self) -> Set<Translation> {
+  var translations = Set<Translation>()
+  for line in @lines {
+    if line.action is :approve(_, translation) { translations.add(translation) }
+  }
+
+  translations
+}
+
 // The city where the log has to end up, if the plan has any sittings.
 pub fn Plan.last_to_sit(self) -> City? {
   claim (result is none) == every line in @lines { line.action is not :sit(_) }

@@ -183,14 +183,27 @@ fn Simulation.new(settings: Settings, plan: Plan = Plan.empty()) -> Simulation {
     last_to_sit: plan.last_to_sit(),
   }
 
-  for number in 0..settings.translations {
-    simulation.schedule(span / settings.translations * number, :approve(nth_translation(number)))
+  for number, translation in random_translations(settings.translations, plan) {
+    simulation.schedule(span / settings.translations * number, :approve(translation))
   }
 
   for _ in 0..settings.moves { simulation.schedule_within(span, :race) }
   for _ in 0..settings.crashes { simulation.schedule_within(span, :crash_something) }
   for _ in 0..settings.partitions { simulation.schedule_within(span, :cut_off_a_city) }
   simulation
+}
+
+// The first translations that the plan doesn't approve.
+fn random_translations(count: Size, plan: Plan) -> List<Translation> {
+  taken = plan.translations()
+  var chosen = List<Translation>(), number: Size = 0
+  while chosen.size < count {
+    translation = nth_translation(number)
+    if not taken.has(translation) { chosen.push(translation) }
+    number += 1
+  }
+
+  chosen
 }
 
 fn nth_translation(number: Size) -> Translation {
