@@ -722,3 +722,54 @@ test "random translations keep their order and times, and pass over the plan's" 
     expect run_plan(plan, "--loss 0 --brief --translations 4") == CommandResult { stdout }
   })
 }
+
+test "a plan's lines may end in CR alone" with scenarios {
+  plan = "# week\r1 sit Brussels\r2 approve Brussels 1 French\r"
+  stdout = """
+    Chain
+      segment 0  Strasbourg  sealed  empty
+      segment 1  Brussels    open    position 0
+
+    Entries
+      0  segment 1  Brussels    document 1 in French
+
+    Sittings
+      Brussels from 1.000s: 1 approved, 1 logged there
+
+    Every office has read the same 1 entry in 2 segments.
+
+    """
+  with_tool(() => {
+    expect run_plan(plan, "--loss 0 --brief") == CommandResult { stdout }
+  })
+}
+
+test "LF, CR LF and a lone CR each count as one line" with scenarios {
+  plan = "# one\r\n# two\r1 cancel Brussels\n\r2 cancel Luxembourg\r\r\n3 cancel Strasbourg"
+  stdout = """
+    Events
+      1.000s  line 3 of the plan is skipped
+      2.000s  line 5 of the plan is skipped
+      3.000s  line 7 of the plan is skipped
+
+    Chain
+      segment 0  Strasbourg  open    empty
+
+    Entries
+      none
+
+    Every office has read the same 0 entries in 1 segment.
+
+    """
+  with_tool(() => {
+    expect run_plan(plan, "--loss 0") == CommandResult { stdout }
+  })
+}
+
+test "a bad line's number counts lines that end in CR" with scenarios {
+  plan = "# week\r1 sit Brussels\r\r2 sit Paris\r"
+  stderr = "homes: line 4 of the plan: expected Strasbourg, Brussels or Luxembourg\n"
+  with_tool(() => {
+    expect run_plan(plan, "") == CommandResult { exit_code: 2, stderr }
+  })
+}
