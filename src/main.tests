@@ -773,3 +773,38 @@ test "a bad line's number counts lines that end in CR" with scenarios {
     expect run_plan(plan, "") == CommandResult { exit_code: 2, stderr }
   })
 }
+
+table LineEnd | characters: Str {
+  lf          | "\n"
+  cr_lf       | "\r\n"
+  cr          | "\r"
+}
+
+// The output gives the number of a line that's skipped or bad.
+table SampleLine | words: Str {
+  empty          | ""
+  blank          | " "
+  comment        | "# A comment"
+  bid            | "0 bid Brussels"
+  skipped        | "0 cancel Luxembourg"
+  bad            | "0 sit Paris"
+}
+
+test "a plan gives the same run whichever line ends it has" (
+  lines: List<(SampleLine, LineEnd)>,
+  last: SampleLine,
+) with scenarios {
+  var mixed = "", plain = ""
+  for (line, end) in lines {
+    mixed += line.words
+
+    // Side by side, these two would be a single CR LF.
+    if mixed.ends_with("\r") and end == :lf { mixed += " " }
+    mixed += end.characters
+    plain += "{line.words}\n"
+  }
+
+  with_tool(() => {
+    expect run_plan(mixed + last.words, "") == run_plan(plain + last.words, "")
+  })
+}
