@@ -18,6 +18,7 @@
 12. A run exits 0 only if a majority of the open segment's servers survives, and none of the survivors is sealed.
 13. Once a city sets out to close a segment, that segment gets a successor before the run exits 0, unless the city crashes.
 14. `--translations N` adds exactly N entries to those that the plan approves.
+15. A plan gives the same run whichever line ends it has.
 
 ## Other rules
 - The log starts in Strasbourg. All of a segment's servers, and its sequencer, are in its home city.

@@ -32,7 +32,7 @@ A parliament's log of approved translations moves between Strasbourg, Brussels a
 The same options always give the same run. `--servers` sets the size of each cluster, `--loss` the percentage of packets lost, and `--packets` prints all the traffic. `--brief` leaves out the events and the waits. `--help` has the defaults. The exit code is 2 for a bad option or plan, and 1 if the run stalls, which would be a bug. A million translations in 36,000 segments take about 10 seconds and 430 MB. Traffic grows with the square of `--servers`, since every peer answers a server that's catching up: 1,000 servers take about 3 seconds, and 2,000 about 20.
 
 ## Running a plan
-`--plan FILE` runs your own calendar. Each line is a time and an action, and blank lines and those that start with `#` are skipped. Lines happen in time order, and ties in file order. Times and durations are seconds from 0 to 86400, with three decimals at most. Cities and languages are spelled as the report prints them.
+`--plan FILE` runs your own calendar. Each line is a time and an action, and blank lines and those that start with `#` are skipped. A line may end with LF, CR LF or a lone CR. Lines happen in time order, and ties in file order. Times and durations are seconds from 0 to 86400, with three decimals at most. Cities and languages are spelled as the report prints them.
 
 | Action | What happens |
 |-|-|

@@ -40,11 +40,9 @@ fn Options.settings(self) -> Settings {
 
 fn read_plan(options: Options) -> Plan {
   file = options.plan else return Plan.empty()
-  var lines = List<Text>()
 
   // Bytes that aren't UTF-8 make a word unknown, and do no harm in a comment.
-  io.reader(file.path()).each_line(line => lines.push(line.utf8_lossy()))
-  Plan.parse(lines, options.servers)
+  Plan.parse(io.reader(file.path()).read_all().utf8_lossy(), options.servers)
 }
 
 fn main() -> u8 {

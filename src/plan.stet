@@ -40,10 +40,10 @@ const max_document = 999_999_999
 
 pub fn Plan.empty() -> Plan { Plan {} }
 
-// Fails at the first bad line.
-pub fn Plan.parse(lines: [Text], server_count: Size) -> Plan {
+// Fails at the first bad line. A line ends with LF, CR LF or a lone CR.
+pub fn Plan.parse(text: Str, server_count: Size) -> Plan {
   var parsed = List<Line>()
-  for index, line in lines {
+  for index, line in text.replace("\r\n", "\n").replace("\r", "\n").lines() {
     number = index + 1
     words = line.words().list()
     if words.is_empty() or words[0].starts_with("#") { continue }

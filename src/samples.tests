@@ -15,6 +15,4 @@ pub fn bid(round: Size, city: City, length: Size) -> Proposal {
   Proposal { ballot: ballot_of(round, city), link: Link { length, home: city } }
 }
 
-pub fn plan_of(text: Str, server_count: Size = 3) -> Plan {
-  Plan.parse(text.lines().map(line => Text(line)), server_count)
-}
+pub fn plan_of(text: Str, server_count: Size = 3) -> Plan { Plan.parse(text, server_count) }
