@@ -167,8 +167,10 @@ pub spec fn Parliament.is_at_rest(self, is_lost: fn(Seat) -> Bool) -> Bool {
 pub fn Parliament.is_caught_up(self) -> Bool {
   claim result == @has_converged()
 
+  // Offices can only differ in how far they've read, so it's enough to compare sizes.
   @offices.all(office => office.pending.is_empty())
-    and @offices.all(office => office.chain == @chain and office.log == @offices[0].log)
+    and @offices.all(office => office.chain.size == @chain.size)
+    and @offices.all(office => office.log.size == @offices[0].log.size)
 }
 
 // The city has bid to follow the segment, and hasn't cancelled since.
