@@ -13,3 +13,5 @@ awk '{ print } $2 == "sit" { print $1, "crash Brussels 0.1" }' plan.txt > crashe
 run_about_as_fast --plan crashes.txt
 test "$(grep -c "Brussels's mover crashes" out)" = 86399
 grep -q '^Every office has read the same 0 entries in 86,400 segments' out
+
+run_about_as_fast --plan plan.txt --crashes 100000
