@@ -72,6 +72,8 @@ type Simulation {
   agenda: Heap<Scheduled> = Heap(),
   next_to_post: Ticket = 0,
   sequencers: List<Size> = [0],  // The segments whose sequencers may still be running.
+  // The segments that each city has heard of before its office reached them, since it last crashed.
+  heard_early: Map<City, Set<Size>> = Map(),
   events: List<(Duration, Event)> = [],
 }
   // The events tell of every bid that can still move the log.
@@ -469,11 +471,13 @@ fn Simulation.destroy_if_spare(edit self, segment: Size, seat: Seat) -> Bool {
   true
 }
 
-// The office keeps everything on disk, so it's the city's movers that lose their place.
+// The office keeps everything on disk, so it's the city's movers that lose their place. A city may
+// be very far behind, and a mover ahead of its office has nothing to lose until it hears a packet.
 fn Simulation.crash_city(edit self, city: City, downtime: Duration) {
   @note(:city_crashed(city, downtime))
-  for segment in @parliament.offices[Int(city)].segment()..@parliament.segments.size {
-    @parliament.crash(segment, :city(city))
+  @parliament.crash(@parliament.offices[Int(city)].segment(), :city(city))
+  if @heard_early.swap_remove(city) is some(segments) {
+    for segment in segments { @parliament.crash(segment, :city(city)) }
   }
 
   @outages.take_down(:city(city), until: @now + downtime)
@@ -496,6 +500,10 @@ fn Simulation.deliver(edit self, ticket: Ticket, segment: Size, node: Node) {
   if not @is_up(segment, node) { return }
   was_last = segment == @parliament.chain.size
   if node is :city(city) {
+    if segment > @parliament.offices[Int(city)].segment() {
+      @heard_early.get_or_insert(city, Set()).add(segment)
+    }
+
     known = @parliament.offices[Int(city)].log.size
     @parliament.deliver(ticket, node)
     @sittings.record_reading(city, @parliament.offices[Int(city)].log[known..], @now)

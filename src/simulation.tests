@@ -382,6 +382,32 @@ test "a city that's reported to crash forgets its move, and is back on time" {
   simulation.expect_down(:city(city), downtime)
 }
 
+test "a city that crashes forgets the links that it heard ahead of its office" {
+  var simulation = Simulation(Settings { ..quiet, seed: each(0..4), translations: 0 })
+  simulation.cut_off(:luxembourg, 1s)
+  simulation.move_to(:brussels)
+
+  // Luxembourg has missed the first link, and can't learn of it while these are down.
+  for seat in 0..3 { simulation.outages.take_down(:server(0, seat), until: 24h) }
+  for _ in 0..2 {
+    for city in [City.strasbourg, :brussels] { simulation.move_to(city) }
+    expect simulation.movers(:luxembourg).count(mover => mover.phase is :done(_)) == 2
+    simulation.crash_city(:luxembourg, 0s)
+    expect simulation.movers(:luxembourg).all(mover => mover.phase is :watching)
+  }
+}
+
+fn Simulation.move_to(edit self, city: City) {
+  @request_move(city)
+  for _ in 0..20 {
+    @run_one_tick((_, _) => {})
+  }
+}
+
+fn Simulation.movers(self, city: City) -> List<Mover> {
+  @parliament.segments.map(segment => segment.movers[Int(city)])
+}
+
 fn Simulation.expect_down(edit self, node: Node, downtime: Duration) {
   expect downtime > 0s and not @is_up(1, node)
   @now += downtime - 1ms
