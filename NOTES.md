@@ -1,7 +1,7 @@
 # Notes
 
 ## Open questions about the spec
-- **Is it right to skip a `cancel` once the city has asked the servers to accept it as the next home?** The ticket has a bid under way until the city hears that it has won or lost. But once that proposal is sent, usually 10 to 40 ms into a bid, a majority may have accepted it, or a rival may find it and carry it through. The city can't tell, so calling it off could break rule 5 or rule 11. Such a `cancel` is skipped, even if the proposal was in fact lost, and the bid goes on. So is a `cancel` of that city's later bids for the same segment, even after a crash, since the first proposal may still win. `1 bid Brussels` and `1.04 cancel Brussels`, with `--loss 0`, show it.
+None.
 
 ## Rules that must always hold
 1. An acknowledged translation keeps its position for good.
@@ -46,6 +46,6 @@
 - A sequencer that a seal has stopped counts as down, so `crash sequencer` is then skipped. A `cut` is never skipped, and cuts that overlap last until the later one ends.
 - The sitting city decides whether to bid every 50 ms, counting from 0 s, so a shorter sitting may make no bid. Its bid takes the place of a recovery of its own that's still sealing, but waits for any other attempt that it has under way.
 - Random translations count in the sittings like the plan's. If a run stalls, the waits leave out the translations that their offices never read.
-- A cancelled bid keeps its rank among its rivals, so the recovery that it becomes can beat a rival that the bid would have beaten.
+- A `cancel` is skipped once the city has proposed itself for that segment, usually 10 to 40 ms into a bid, even if the proposal was in fact lost. So is a `cancel` of that city's later bids for the same segment, even after a crash, since the first proposal may still win.
 - A city has heard that its bid lost once it hears of another link, a server turns it down for a later attempt, or it takes up a rival's proposal in place of its own. A `cancel` is then skipped. Until then it takes effect, even if the segment already has a successor.
 - A city's bid to follow a segment in that same city takes the log from no one, so a `cancel` of it is skipped.

@@ -77,9 +77,11 @@ The same options always give the same run. `--servers` sets the size of each clu
 
     Every office has read the same 3 entries in 2 segments.
 
+A city bids for the segment that its office is reading. If that has already closed, as it may have while the city was down or cut off, the bid loses, even with no other bidder. Use `sit` for a city that must get the log.
+
 The sitting city bids until it has the log, and again whenever the log is taken away. It doesn't bid while it's down, or while its office is reading a segment in that city. A bid that's under way when its sitting ends may still win.
 
-`cancel` calls off such a bid, or one that a `bid` line or a random incident made, and Events says `Brussels cancels its bid to follow segment 0`. The log goes on in a new segment where it already is, unless another bid wins. A city that's still sitting bids again. The line is skipped if the city is down or has no such bid under way. It's also skipped once the city has asked that segment's servers to accept it as the next home (step 3 below), since that link may already be final.
+`cancel` calls off such a bid, or one that a `bid` line or a random incident made, and Events says `Brussels cancels its bid to follow segment 0`. The log goes on in a new segment where it already is, unless another bid wins. The recovery keeps the bid's rank among its rivals, so it can beat another city's bid, even a later one. A city that's still sitting bids again. The line is skipped if the city is down or has no such bid under way. It's also skipped once the city has asked that segment's servers to accept it as the next home (step 3 below), since that link may already be final.
 
 A translation counts in the sitting in which any city first approved it, if one had begun. It's "logged there" if its segment is in the sitting's city. Its wait runs from that approval until the office that gave it has read it in the log.
 
@@ -139,12 +141,13 @@ The proofs don't show that the simulator does what your plan and options say, or
 
 ## What's only tested
 - Progress: once the trouble stops, every approved translation gets in, whatever was cancelled, and every office reaches the last segment and reads it all, even without a minority of each segment's servers. A run that always stalled would satisfy the proofs.
-- That a bid with no rival gets the log, that one which a server turned down isn't retried, and how long each city waits before it starts a recovery.
+- That a bid for an open segment gets the log if it has no rival, that one which a server turned down isn't retried, and how long each city waits before it starts a recovery.
 - That a sitting city does bid, and keeps on until it has the log.
 - That the recovery which a cancelled bid becomes does finish, and that other cities' bids go on.
-- Reading a plan, that each of its lines happens on time, and which are skipped. That includes handing each `approve` to the office that it names.
+- Reading a plan, whichever line ends it has, that each of its lines happens on time, and which are skipped. That includes handing each `approve` to the office that it names.
 - That apart from `bid` lines and random incidents, only the sitting city bids, and that only a `cancel` line cancels a bid.
-- That the simulator has the translations and the trouble that the options ask for and no others, and when it calls a run stalled.
+- That the simulator has the translations and the trouble that the options ask for and no others, and when it calls a run stalled. That includes adding exactly N entries to the plan's for `--translations N`.
+- That a city which is far behind doesn't slow a run much, whether it's cut off, down or crashing.
 - That the faults which it reports really happen, for as long as it says. A machine that's down hears and sends nothing, a crash reaches the node that it names, and nothing that's sent during a cut-off gets into or out of that city.
 - The options and the printed report, including that its events, chain and entries agree with each other, and each sitting's counts and waits.
 
