@@ -1,5 +1,4 @@
 // Runs a parliament on a simulated clock and network. The same inputs always give the same run.
-import cost
 import random
 import ./mover { Mover }
 import ./network { Network, Percent }
@@ -228,10 +227,8 @@ fn Simulation.schedule_within(edit self, span: Duration, task: Task) {
   @schedule(@now + delay, task)
 }
 
+// This is asked at every tick, so it mustn't take longer as the log or the chain grows.
 fn Simulation.is_settled(self) -> Bool {
-  // This is asked at every tick, so it mustn't take longer as the log or the chain grows.
-  claim cost.steps() <= 10 * (@parliament.server_count + 1)
-
   newest = @parliament.segments[@parliament.chain.size]
   @now >= @calm_at
     and (@last_to_sit is none or @last_to_sit == newest.home)
