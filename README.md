@@ -133,7 +133,7 @@ Every run checks the following before it ends. It's proved that a run exits with
 - If the plan has sittings, the open segment is in the city of the last one.
 - The open segment has a running sequencer, a majority of its servers survives, none of the survivors is sealed, and no city is partway through closing it.
 
-So it's also proved that once a city sets out to close a segment, that segment gets a successor before the run exits with 0, unless the city crashes.
+It's also proved that once the events say that a city has set out to close a segment, that segment gets a successor before the run exits with 0, unless they say that the city then crashed.
 
 The proofs take it that nodes follow these rules, that the network forges nothing, and that a step's writes reach the disk before its message leaves. A server that loses its disk never comes back. A segment's machines start once, blank, when the link to it is first announced.
 
@@ -146,8 +146,9 @@ The proofs don't show that the simulator does what your plan and options say, or
 - That the recovery which a cancelled bid becomes does finish, and that other cities' bids go on.
 - Reading a plan, whichever line ends it has, that each of its lines happens on time, and which are skipped. That includes handing each `approve` to the office that it names.
 - That apart from `bid` lines and random incidents, only the sitting city bids, and that only a `cancel` line cancels a bid.
-- That the simulator has the translations and the trouble that the options ask for and no others, and when it calls a run stalled. That includes adding exactly N entries to the plan's for `--translations N`.
-- That a city which is far behind doesn't slow a run much, whether it's cut off, down or crashing.
+- That the simulator has the translations and the trouble that the options ask for and no others, and when it calls a run stalled.
+- That `--translations N` adds exactly N entries to those that the plan approves.
+- That a city which is many segments behind doesn't slow a run much, whether it's cut off, down or crashing. slow/whole_day.sh tries a whole day's catch-up, and has to be run by hand.
 - That the faults which it reports really happen, for as long as it says. A machine that's down hears and sends nothing, a crash reaches the node that it names, and nothing that's sent during a cut-off gets into or out of that city.
 - The options and the printed report, including that its events, chain and entries agree with each other, and each sitting's counts and waits.
 
