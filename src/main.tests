@@ -1,9 +1,23 @@
 // These tests run the real main on a simulated machine.
 import server/scenarios { CommandResult, run_command, write_file }
 
-fn with_tool(scene: fn()) { scenarios.run(main, autostart: false, scene) }
+with scenarios
 
-test "a run in which nothing happens prints an empty log" with scenarios {
+fn run_tool(arguments: Str, plan_file: [u8]? = none) -> CommandResult {
+  var result: CommandResult? = none
+  scenarios.run(main, autostart: false, () => {
+    if plan_file is some(contents) { write_file("plan.txt", contents) }
+    result = run_command(arguments)
+  })
+
+  result else panic("the command has run")
+}
+
+fn run_plan(plan: [u8], arguments: Str) -> CommandResult {
+  run_tool("--plan plan.txt {arguments}", plan)
+}
+
+test "a run in which nothing happens prints an empty log" {
   stdout = """
     Events
       none
@@ -17,72 +31,56 @@ test "a run in which nothing happens prints an empty log" with scenarios {
     Every office has read the same 0 entries in 1 segment.
 
     """
-  with_tool(() => {
-    expect run_command("--translations 0 --moves 0 --crashes 0 --partitions 0 --loss 0")
-      == CommandResult { stdout }
-  })
+  expect run_tool("--translations 0 --moves 0 --crashes 0 --partitions 0 --loss 0")
+    == CommandResult { stdout }
 }
 
-test "--packets adds the traffic, and doesn't change the run" with scenarios {
-  with_tool(() => {
-    plain = run_command("").stdout
-    traced = run_command("--packets").stdout
-    expect plain.contains("Every office has read the same 24 entries")
-    expect traced.starts_with("0.000s  segment 0  sequencer sends heartbeat(0)\n")
-    expect traced.ends_with(plain)
-  })
+test "--packets adds the traffic, and doesn't change the run" {
+  plain = run_tool("").stdout
+  traced = run_tool("--packets").stdout
+  expect plain.contains("Every office has read the same 24 entries")
+  expect traced.starts_with("0.000s  segment 0  sequencer sends heartbeat(0)\n")
+  expect traced.ends_with(plain)
 }
 
-test "--brief leaves out the events, and doesn't change the run" with scenarios {
-  with_tool(() => {
-    (events, some(stdout)) = run_command("").stdout.cut_text("\n\n") else panic("no sections")
-    expect events.starts_with("Events\n") and stdout.starts_with("Chain\n")
-    expect run_command("--brief") == CommandResult { stdout }
-  })
+test "--brief leaves out the events, and doesn't change the run" {
+  (events, some(stdout)) = run_tool("").stdout.cut_text("\n\n") else panic("no sections")
+  expect events.starts_with("Events\n") and stdout.starts_with("Chain\n")
+  expect run_tool("--brief") == CommandResult { stdout }
 }
 
-test "the defaults ask for every kind of trouble" with scenarios {
-  with_tool(() => {
-    expect run_command("") == run_command(
-      "--seed 1 --translations 24 --moves 2 --crashes 3 --partitions 1 --servers 3 --loss 5"
-    )
-  })
+test "the defaults ask for every kind of trouble" {
+  expect run_tool("") == run_tool(
+    "--seed 1 --translations 24 --moves 2 --crashes 3 --partitions 1 --servers 3 --loss 5"
+  )
 }
 
-test "a race whose first packets are all lost still produces a successor" with scenarios {
-  with_tool(() => {
-    result = run_command("--translations 0 --moves 1 --crashes 0 --partitions 0 --loss 100")
-    expect result.exit_code == 0 and result.stdout.contains("Brussels bids to follow segment 0")
-    expect result.stdout.ends_with("Every office has read the same 0 entries in 2 segments.\n")
-  })
+test "a race whose first packets are all lost still produces a successor" {
+  result = run_tool("--translations 0 --moves 1 --crashes 0 --partitions 0 --loss 100")
+  expect result.exit_code == 0 and result.stdout.contains("Brussels bids to follow segment 0")
+  expect result.stdout.ends_with("Every office has read the same 0 entries in 2 segments.\n")
 }
 
-test "a move that starts again isn't called a recovery" with scenarios {
-  with_tool(() => {
-    arguments = "--seed 98 --moves 1 --crashes 0 --partitions 0 --loss 60"
-    expect run_command(arguments).stdout.lines()[6..8] == [
-      "  0.900s  Luxembourg times out, and renews Luxembourg's bid to follow segment 0",
-      "  1.222s  segment 0 ends with 1 entry, and the next is in Luxembourg",
-    ]
-  })
+test "a move that starts again isn't called a recovery" {
+  arguments = "--seed 98 --moves 1 --crashes 0 --partitions 0 --loss 60"
+  expect run_tool(arguments).stdout.lines()[6..8] == [
+    "  0.900s  Luxembourg times out, and renews Luxembourg's bid to follow segment 0",
+    "  1.222s  segment 0 ends with 1 entry, and the next is in Luxembourg",
+  ]
 }
 
-test "a setting that's out of range is refused" with scenarios {
-  with_tool(() => {
-    for arguments in ["--servers 0", "--loss 101", "--moves -1", "--seed x"] {
-      result = run_command(arguments)
-      expect result.exit_code == 2 and result.stdout == ""
-    }
-  })
+test "a setting that's out of range is refused" {
+  for arguments in ["--servers 0", "--loss 101", "--moves -1", "--seed x"] {
+    result = run_tool(arguments)
+    expect result.exit_code == 2 and result.stdout == ""
+  }
 }
 
-test "--help gives one lower limit for --servers" with scenarios {
-  with_tool(() => {
-    expect run_command("--help").stdout.contains("each segment has (at least 1) (3 by default)\n")
-  })
+test "--help gives one lower limit for --servers" {
+  expect run_tool("--help").stdout.contains("each segment has (at least 1) (3 by default)\n")
 }
 
-test "the example in README.md" with scenarios {
+test "the example in README.md" {
   stdout = """
     Events
       0.321s  Brussels bids to follow segment 0
@@ -108,18 +106,11 @@ test "the example in README.md" with scenarios {
     Every office has read the same 6 entries in 3 segments.
 
     """
-  with_tool(() => {
-    expect run_command("--seed 5 --translations 6 --moves 1 --crashes 1 --partitions 0")
-      == CommandResult { stdout }
-  })
+  expect run_tool("--seed 5 --translations 6 --moves 1 --crashes 1 --partitions 0")
+    == CommandResult { stdout }
 }
 
-fn run_plan(plan: [u8], arguments: Str) -> CommandResult {
-  write_file("plan.txt", plan)
-  run_command("--plan plan.txt {arguments}")
-}
-
-test "a plan's faults hit the newest segment" with scenarios {
+test "a plan's faults hit the newest segment" {
   plan = """
     1 lose server 0
     1.5 lose server 1
@@ -144,46 +135,36 @@ test "a plan's faults hit the newest segment" with scenarios {
     Every office has read the same 3 entries in 3 segments.
 
     """
-  with_tool(() => {
-    expect run_plan(plan, "--loss 0 --brief") == CommandResult { stdout }
-  })
+  expect run_plan(plan, "--loss 0 --brief") == CommandResult { stdout }
 }
 
-test "a bad line runs nothing, and the first is named" with scenarios {
+test "a bad line runs nothing, and the first is named" {
   plan = "# Servers count from 0.\n1 crash server 2 1\n\n5 crash server 3 1\n2 sit Paris\n"
   stderr = "homes: line 4 of the plan: there's no such server (they count from 0)\n"
-  with_tool(() => {
-    expect run_plan(plan, "--servers 3") == CommandResult { exit_code: 2, stderr }
-    expect run_plan(plan, "--servers 4 --packets").stderr.starts_with("homes: line 5 of")
-  })
+  expect run_plan(plan, "--servers 3") == CommandResult { exit_code: 2, stderr }
+  expect run_plan(plan, "--servers 4 --packets").stderr.starts_with("homes: line 5 of")
 }
 
-test "a plan that can't be read runs nothing" with scenarios {
-  with_tool(() => {
-    for path in ["missing.txt", "."] {
-      result = run_command("--plan {path}")
-      expect result.exit_code == 2 and result.stdout == ""
-      expect result.stderr.starts_with("homes: can't read the plan: ")
-    }
-  })
+test "a plan that can't be read runs nothing" {
+  for path in ["missing.txt", "."] {
+    result = run_tool("--plan {path}")
+    expect result.exit_code == 2 and result.stdout == ""
+    expect result.stderr.starts_with("homes: can't read the plan: ")
+  }
 }
 
-test "a plan may have a byte-order mark, CR LF, and any bytes in a comment" with scenarios {
-  with_tool(() => {
-    plan = concat([[0xef, 0xbb, 0xbf], "1 bid Brussels\r\n# caf", [0xe9], "\r\n"])
-    expect run_plan(plan, "") == run_plan("1 bid Brussels", "")
-    expect run_plan(concat([plan, "2 bid ", [0xe9]]), "").stderr.starts_with("homes: line 3 of")
-  })
+test "a plan may have a byte-order mark, CR LF, and any bytes in a comment" {
+  plan = concat([[0xef, 0xbb, 0xbf], "1 bid Brussels\r\n# caf", [0xe9], "\r\n"])
+  expect run_plan(plan, "") == run_plan("1 bid Brussels", "")
+  expect run_plan(concat([plan, "2 bid ", [0xe9]]), "").stderr.starts_with("homes: line 3 of")
 }
 
-test "with a plan, there's only the random trouble that's asked for" with scenarios {
-  with_tool(() => {
-    expect run_plan("", "") == run_command("--translations 0 --moves 0 --crashes 0 --partitions 0")
-    expect run_plan("", "--translations 24 --moves 2 --crashes 3 --partitions 1") == run_command("")
-  })
+test "with a plan, there's only the random trouble that's asked for" {
+  expect run_plan("", "") == run_tool("--translations 0 --moves 0 --crashes 0 --partitions 0")
+  expect run_plan("", "--translations 24 --moves 2 --crashes 3 --partitions 1") == run_tool("")
 }
 
-test "the log follows a week of sittings" with scenarios {
+test "the log follows a week of sittings" {
   plan = """
     # One week, three cities.
     0 sit Strasbourg
@@ -218,12 +199,10 @@ test "the log follows a week of sittings" with scenarios {
     Every office has read the same 5 entries in 3 segments.
 
     """
-  with_tool(() => {
-    expect run_plan(plan, "--loss 0 --brief") == CommandResult { stdout }
-  })
+  expect run_plan(plan, "--loss 0 --brief") == CommandResult { stdout }
 }
 
-test "a sitting city takes the log back, and a recovery keeps it there" with scenarios {
+test "a sitting city takes the log back, and a recovery keeps it there" {
   plan = """
     9 approve Strasbourg 3 Polish
     1 sit Brussels
@@ -251,12 +230,10 @@ test "a sitting city takes the log back, and a recovery keeps it there" with sce
     Every office has read the same 3 entries in 5 segments.
 
     """
-  with_tool(() => {
-    expect run_plan(plan, "--loss 0 --brief") == CommandResult { stdout }
-  })
+  expect run_plan(plan, "--loss 0 --brief") == CommandResult { stdout }
 }
 
-test "a city that's down for all of its sitting never gets the log" with scenarios {
+test "a city that's down for all of its sitting never gets the log" {
   plan = """
     1 crash Luxembourg 4
     1 crash Brussels 7
@@ -286,12 +263,10 @@ test "a city that's down for all of its sitting never gets the log" with scenari
     Every office has read the same 4 entries in 2 segments.
 
     """
-  with_tool(() => {
-    expect run_plan(plan, "--loss 0 --brief") == CommandResult { stdout }
-  })
+  expect run_plan(plan, "--loss 0 --brief") == CommandResult { stdout }
 }
 
-test "a run waits out a cut-off of over a minute" with scenarios {
+test "a run waits out a cut-off of over a minute" {
   plan = """
     1 cut Brussels 90
     1 sit Brussels
@@ -311,13 +286,10 @@ test "a run waits out a cut-off of over a minute" with scenarios {
     Every office has read the same 1 entry in 2 segments.
 
     """
-  with_tool(() => {
-    expect run_plan(plan, "--loss 0 --brief") == CommandResult { stdout }
-  })
+  expect run_plan(plan, "--loss 0 --brief") == CommandResult { stdout }
 }
 
-test "a translation counts in the sitting of its first approval, and ties go by the file"
-    with scenarios {
+test "a translation counts in the sitting of its first approval, and ties go by the file" {
   plan = """
     0 approve Brussels 2 French
     0 sit Strasbourg
@@ -340,12 +312,10 @@ test "a translation counts in the sitting of its first approval, and ties go by 
     Every office has read the same 2 entries in 1 segment.
 
     """
-  with_tool(() => {
-    expect run_plan(plan, "--loss 0 --brief") == CommandResult { stdout }
-  })
+  expect run_plan(plan, "--loss 0 --brief") == CommandResult { stdout }
 }
 
-test "skipped lines are told, and a sitting with no approvals has no wait" with scenarios {
+test "skipped lines are told, and a sitting with no approvals has no wait" {
   plan = """
     1 lose server 0
     2 lose server 1
@@ -372,12 +342,10 @@ test "skipped lines are told, and a sitting with no approvals has no wait" with 
     Every office has read the same 0 entries in 1 segment.
 
     """
-  with_tool(() => {
-    expect run_plan(plan, "--loss 0") == CommandResult { stdout }
-  })
+  expect run_plan(plan, "--loss 0") == CommandResult { stdout }
 }
 
-test "the plan in README.md" with scenarios {
+test "the plan in README.md" {
   plan = """
     # One week, two cities.
     0 sit Strasbourg
@@ -411,12 +379,10 @@ test "the plan in README.md" with scenarios {
     Every office has read the same 3 entries in 2 segments.
 
     """
-  with_tool(() => {
-    expect run_plan(plan, "--loss 0") == CommandResult { stdout }
-  })
+  expect run_plan(plan, "--loss 0") == CommandResult { stdout }
 }
 
-test "a lost server's seal doesn't hold up a run with no plan" with scenarios {
+test "a lost server's seal doesn't hold up a run with no plan" {
   arguments = "--seed 285 --translations 0 --moves 0 --crashes 2 --partitions 0 --loss 60"
   stdout = """
     Events
@@ -433,10 +399,10 @@ test "a lost server's seal doesn't hold up a run with no plan" with scenarios {
     Every office has read the same 0 entries in 1 segment.
 
     """
-  with_tool(() => { expect run_command(arguments) == CommandResult { stdout } })
+  expect run_tool(arguments) == CommandResult { stdout }
 }
 
-test "a cancelled bid becomes a recovery" with scenarios {
+test "a cancelled bid becomes a recovery" {
   plan = """
     1 cut Brussels 5
     1 bid Brussels
@@ -456,13 +422,10 @@ test "a cancelled bid becomes a recovery" with scenarios {
     Every office has read the same 2 entries in 2 segments.
 
     """
-  with_tool(() => {
-    expect run_plan(plan, "--loss 0 --brief") == CommandResult { stdout }
-  })
+  expect run_plan(plan, "--loss 0 --brief") == CommandResult { stdout }
 }
 
-test "a city that was cut off for its sitting doesn't take the log once it has cancelled"
-    with scenarios {
+test "a city that was cut off for its sitting doesn't take the log once it has cancelled" {
   plan = """
     1 cut Brussels 90
     1 sit Brussels
@@ -487,12 +450,10 @@ test "a city that was cut off for its sitting doesn't take the log once it has c
     Every office has read the same 2 entries in 2 segments.
 
     """
-  with_tool(() => {
-    expect run_plan(plan, "--loss 0 --brief") == CommandResult { stdout }
-  })
+  expect run_plan(plan, "--loss 0 --brief") == CommandResult { stdout }
 }
 
-test "a rival's bid goes on after a cancel" with scenarios {
+test "a rival's bid goes on after a cancel" {
   plan = """
     1 cut Brussels 5
     1 cut Luxembourg 3
@@ -512,12 +473,10 @@ test "a rival's bid goes on after a cancel" with scenarios {
     Every office has read the same 1 entry in 2 segments.
 
     """
-  with_tool(() => {
-    expect run_plan(plan, "--loss 0 --brief") == CommandResult { stdout }
-  })
+  expect run_plan(plan, "--loss 0 --brief") == CommandResult { stdout }
 }
 
-test "a city that's still sitting bids again after a cancel" with scenarios {
+test "a city that's still sitting bids again after a cancel" {
   plan = """
     1 cut Brussels 5
     1 sit Brussels
@@ -538,12 +497,10 @@ test "a city that's still sitting bids again after a cancel" with scenarios {
     Every office has read the same 1 entry in 2 segments.
 
     """
-  with_tool(() => {
-    expect run_plan(plan, "--loss 0 --brief") == CommandResult { stdout }
-  })
+  expect run_plan(plan, "--loss 0 --brief") == CommandResult { stdout }
 }
 
-test "a cancelled bid leaves the log where an earlier move put it" with scenarios {
+test "a cancelled bid leaves the log where an earlier move put it" {
   plan = """
     1 bid Brussels
     2 approve Luxembourg 5 French
@@ -564,12 +521,10 @@ test "a cancelled bid leaves the log where an earlier move put it" with scenario
     Every office has read the same 2 entries in 3 segments.
 
     """
-  with_tool(() => {
-    expect run_plan(plan, "--loss 0 --brief") == CommandResult { stdout }
-  })
+  expect run_plan(plan, "--loss 0 --brief") == CommandResult { stdout }
 }
 
-test "a cancel is skipped if its city is down or has no bid" with scenarios {
+test "a cancel is skipped if its city is down or has no bid" {
   plan = """
     1 cancel Brussels
     2 crash Luxembourg 0.5
@@ -592,28 +547,22 @@ test "a cancel is skipped if its city is down or has no bid" with scenarios {
     Every office has read the same 0 entries in 1 segment.
 
     """
-  with_tool(() => {
-    expect run_plan(plan, "--loss 0") == CommandResult { stdout }
-  })
+  expect run_plan(plan, "--loss 0") == CommandResult { stdout }
 }
 
-test "a cancel with an extra word is a bad line" with scenarios {
+test "a cancel with an extra word is a bad line" {
   plan = "1 bid Brussels\n1 cancel Brussels\n2 cancel Brussels 5\n3 cancel\n"
   stderr = "homes: line 3 of the plan: a word is unknown, missing or extra\n"
-  with_tool(() => {
-    expect run_plan(plan, "") == CommandResult { exit_code: 2, stderr }
-  })
+  expect run_plan(plan, "") == CommandResult { exit_code: 2, stderr }
 }
 
-test "a cancel is told at its line's time, with the segment that the bid was for" with scenarios {
+test "a cancel is told at its line's time, with the segment that the bid was for" {
   plan = "1 bid Luxembourg\n2 bid Brussels\n2.007 cancel Brussels"
-  with_tool(() => {
-    expect run_plan(plan, "--loss 0").stdout.lines()[4]
-      == "  2.007s  Brussels cancels its bid to follow segment 1"
-  })
+  expect run_plan(plan, "--loss 0").stdout.lines()[4]
+    == "  2.007s  Brussels cancels its bid to follow segment 1"
 }
 
-test "a segment gets a successor though the server that turned a bid down is lost" with scenarios {
+test "a segment gets a successor though the server that turned a bid down is lost" {
   plan = """
     1 crash server 1 2
     1 crash server 2 2
@@ -635,12 +584,10 @@ test "a segment gets a successor though the server that turned a bid down is los
     Every office has read the same 1 entry in 2 segments.
 
     """
-  with_tool(() => {
-    expect run_plan(plan, "--loss 0 --brief") == CommandResult { stdout }
-  })
+  expect run_plan(plan, "--loss 0 --brief") == CommandResult { stdout }
 }
 
-test "a bid that's turned down leaves the log where an earlier move put it" with scenarios {
+test "a bid that's turned down leaves the log where an earlier move put it" {
   plan = """
     0.2 bid Brussels
     0.6 approve Brussels 3 German
@@ -665,12 +612,10 @@ test "a bid that's turned down leaves the log where an earlier move put it" with
     Every office has read the same 2 entries in 3 segments.
 
     """
-  with_tool(() => {
-    expect run_plan(plan, "--loss 0 --brief") == CommandResult { stdout }
-  })
+  expect run_plan(plan, "--loss 0 --brief") == CommandResult { stdout }
 }
 
-test "a random translation doesn't take the place of the plan's" with scenarios {
+test "a random translation doesn't take the place of the plan's" {
   plan = "0 sit Strasbourg\n5 sit Brussels\n6 approve Brussels 1 French\n"
   stdout = """
     Chain
@@ -688,12 +633,10 @@ test "a random translation doesn't take the place of the plan's" with scenarios 
     Every office has read the same 2 entries in 2 segments.
 
     """
-  with_tool(() => {
-    expect run_plan(plan, "--loss 0 --brief --translations 1") == CommandResult { stdout }
-  })
+  expect run_plan(plan, "--loss 0 --brief --translations 1") == CommandResult { stdout }
 }
 
-test "random translations keep their order and times, and pass over the plan's" with scenarios {
+test "random translations keep their order and times, and pass over the plan's" {
   plan = """
     1 approve Brussels 1 German
     3 approve Luxembourg 1 Polish
@@ -718,12 +661,10 @@ test "random translations keep their order and times, and pass over the plan's" 
     Every office has read the same 8 entries in 1 segment.
 
     """
-  with_tool(() => {
-    expect run_plan(plan, "--loss 0 --brief --translations 4") == CommandResult { stdout }
-  })
+  expect run_plan(plan, "--loss 0 --brief --translations 4") == CommandResult { stdout }
 }
 
-test "a plan's lines may end in CR alone" with scenarios {
+test "a plan's lines may end in CR alone" {
   plan = "# week\r1 sit Brussels\r2 approve Brussels 1 French\r"
   stdout = """
     Chain
@@ -739,12 +680,10 @@ test "a plan's lines may end in CR alone" with scenarios {
     Every office has read the same 1 entry in 2 segments.
 
     """
-  with_tool(() => {
-    expect run_plan(plan, "--loss 0 --brief") == CommandResult { stdout }
-  })
+  expect run_plan(plan, "--loss 0 --brief") == CommandResult { stdout }
 }
 
-test "LF, CR LF and a lone CR each count as one line" with scenarios {
+test "LF, CR LF and a lone CR each count as one line" {
   plan = "# one\r\n# two\r1 cancel Brussels\n\r2 cancel Luxembourg\r\r\n3 cancel Strasbourg"
   stdout = """
     Events
@@ -761,17 +700,13 @@ test "LF, CR LF and a lone CR each count as one line" with scenarios {
     Every office has read the same 0 entries in 1 segment.
 
     """
-  with_tool(() => {
-    expect run_plan(plan, "--loss 0") == CommandResult { stdout }
-  })
+  expect run_plan(plan, "--loss 0") == CommandResult { stdout }
 }
 
-test "a bad line's number counts lines that end in CR" with scenarios {
+test "a bad line's number counts lines that end in CR" {
   plan = "# week\r1 sit Brussels\r\r2 sit Paris\r"
   stderr = "homes: line 4 of the plan: expected Strasbourg, Brussels or Luxembourg\n"
-  with_tool(() => {
-    expect run_plan(plan, "") == CommandResult { exit_code: 2, stderr }
-  })
+  expect run_plan(plan, "") == CommandResult { exit_code: 2, stderr }
 }
 
 table LineEnd | characters: Str {
@@ -793,7 +728,7 @@ table SampleLine | words: Str {
 test "a plan gives the same run whichever line ends it has" (
   lines: List<(SampleLine, LineEnd)>,
   last: SampleLine,
-) with scenarios {
+) {
   var mixed = "", plain = ""
   for (line, end) in lines {
     mixed += line.words
@@ -804,7 +739,5 @@ test "a plan gives the same run whichever line ends it has" (
     plain += "{line.words}\n"
   }
 
-  with_tool(() => {
-    expect run_plan(mixed + last.words, "") == run_plan(plain + last.words, "")
-  })
+  expect run_plan(mixed + last.words, "") == run_plan(plain + last.words, "")
 }
