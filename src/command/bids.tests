@@ -56,3 +56,45 @@ test "a bid that's turned down leaves the log where an earlier move put it" {
     """
   expect run_plan(plan, "--loss 0 --brief") == CommandResult { stdout }
 }
+
+test "a city that comes back and bids for a segment that has closed gets nothing" {
+  plan = """
+    1 crash Brussels 2
+    2 bid Luxembourg
+    3 bid Brussels
+    5 approve Brussels 1 French
+    """
+  stdout = """
+    Chain
+      segment 0  Strasbourg  sealed  empty
+      segment 1  Luxembourg  open    position 0
+
+    Entries
+      0  segment 1  Luxembourg  document 1 in French
+
+    Every office has read the same 1 entry in 2 segments.
+
+    """
+  expect run_plan(plan, "--loss 0 --brief") == CommandResult { stdout }
+}
+
+test "the recovery that a cancelled bid becomes can beat a later bid" {
+  plan = """
+    1 bid Luxembourg
+    1 cancel Luxembourg
+    1.006 bid Brussels
+    3 approve Brussels 4 Polish
+    """
+  stdout = """
+    Chain
+      segment 0  Strasbourg  sealed  empty
+      segment 1  Strasbourg  open    position 0
+
+    Entries
+      0  segment 1  Strasbourg  document 4 in Polish
+
+    Every office has read the same 1 entry in 2 segments.
+
+    """
+  expect run_plan(plan, "--loss 0 --brief") == CommandResult { stdout }
+}

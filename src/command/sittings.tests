@@ -131,3 +131,28 @@ test "a translation counts in the sitting of its first approval, and ties go by 
     """
   expect run_plan(plan, "--loss 0 --brief") == CommandResult { stdout }
 }
+
+test "a city that comes back and sits gets the log, though it had missed a move" {
+  plan = """
+    1 crash Brussels 2
+    2 bid Luxembourg
+    3 sit Brussels
+    5 approve Brussels 1 French
+    """
+  stdout = """
+    Chain
+      segment 0  Strasbourg  sealed  empty
+      segment 1  Luxembourg  sealed  empty
+      segment 2  Brussels    open    position 0
+
+    Entries
+      0  segment 2  Brussels    document 1 in French
+
+    Sittings
+      Brussels from 3.000s: 1 approved, 1 logged there
+
+    Every office has read the same 1 entry in 3 segments.
+
+    """
+  expect run_plan(plan, "--loss 0 --brief") == CommandResult { stdout }
+}
