@@ -3,16 +3,16 @@ import ./protocol { City, Seat, is_majority }
 
 pub type Machine = server(segment: Size, Seat) | city(City)
 
-pub type Outages { down_until: Map<Machine, Duration> = Map(), destroyed: Set<Machine> = Set() }
+pub type Outages { down_until: Map<Machine, Duration> = Map(), lost: Set<Machine> = Set() }
 
 pub fn Outages.new() -> Outages { Outages {} }
 
 pub fn Outages.is_up(self, machine: Machine, now: Duration) -> Bool {
-  not @destroyed.has(machine) and not (@down_until.get(machine) is some(end) and now < end)
+  not @lost.has(machine) and not (@down_until.get(machine) is some(end) and now < end)
 }
 
 pub fn Outages.is_lost(self, segment: Size, seat: Seat) -> Bool {
-  @destroyed.has(:server(segment, seat))
+  @lost.has(:server(segment, seat))
 }
 
 pub fn Outages.take_down(edit self, machine: Machine, until: Duration) {
@@ -20,14 +20,14 @@ pub fn Outages.take_down(edit self, machine: Machine, until: Duration) {
   end = max(end, until)
 }
 
-// Destroys a server and returns true, unless that would leave its segment without a majority.
-pub fn Outages.destroy_if_spare(edit self, segment: Size, seat: Seat, server_count: Size) -> Bool {
+// Loses a server for good and returns true, unless that would leave its segment without a majority.
+pub fn Outages.lose_if_spare(edit self, segment: Size, seat: Seat, server_count: Size) -> Bool {
   var survivors: Size = 0
   for other in 0..server_count {
-    if other != seat and not @destroyed.has(:server(segment, other)) { survivors += 1 }
+    if other != seat and not @lost.has(:server(segment, other)) { survivors += 1 }
   }
 
-  is_majority(survivors, server_count) and @destroyed.add(:server(segment, seat))
+  is_majority(survivors, server_count) and @lost.add(:server(segment, seat))
 }
 
 test "a machine comes back when its outage ends" {
@@ -37,9 +37,9 @@ test "a machine comes back when its outage ends" {
   expect outages.is_up(:server(1, 1), 1s) and outages.is_up(:server(0, 1), 2s)
 }
 
-test "only a minority of a segment's servers is ever destroyed" {
+test "only a minority of a segment's servers is ever lost" {
   var outages = Outages()
-  expect outages.destroy_if_spare(0, 1, server_count: 4)
-  expect not outages.destroy_if_spare(0, 2, server_count: 4)
+  expect outages.lose_if_spare(0, 1, server_count: 4)
+  expect not outages.lose_if_spare(0, 2, server_count: 4)
   expect not outages.is_up(:server(0, 1), 24h) and outages.is_up(:server(0, 2), 0s)
 }

@@ -202,7 +202,7 @@ pub spec fn Parliament.stays_engaged_except(self, crashed: Node?, before: Parlia
 }
 
 // The city tries to close the latest segment that it knows of, and bring the log to itself.
-pub fn Parliament.request_move(edit self, city: City) {
+pub fn Parliament.bid(edit self, city: City) {
   // It bids for no other city, and for no other segment.
   claim every number: Int {
     every bidder: City {

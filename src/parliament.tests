@@ -51,7 +51,7 @@ test "three moves at once produce one successor" {
   var parliament = Parliament(3)
   parliament.approve(:brussels, french(1))
   parliament.settle()
-  for city in City.all { parliament.request_move(city) }
+  for city in City.all { parliament.bid(city) }
   parliament.approve(:brussels, french(2))
   parliament.settle()
   parliament.expect_everyone_sees([(1, :luxembourg)], [1, 2])
@@ -66,7 +66,7 @@ test "recovery keeps an unacknowledged entry that it finds, and doesn't add it a
 
 test "an entry that the seal misses goes to the next segment" {
   var parliament = with_one_copy()
-  parliament.request_move(:brussels)
+  parliament.bid(:brussels)
   parliament.flush((_, node) => node != :server(0))
   parliament.settle()
   parliament.expect_everyone_sees([(0, :brussels)], [1])
@@ -74,7 +74,7 @@ test "an entry that the seal misses goes to the next segment" {
 
 test "a sealed segment's last entry outlives the one server that first held it" {
   var parliament = with_one_copy()
-  parliament.request_move(:brussels)
+  parliament.bid(:brussels)
   parliament.flush((packet, _) => packet.message is not :linked(_))
   parliament.settle(lost: :server(0))
   parliament.expect_everyone_sees([(1, :brussels)], [1])
@@ -82,17 +82,17 @@ test "a sealed segment's last entry outlives the one server that first held it" 
 
 test "a rival completes the move of a city that crashed just as it won" {
   var parliament = with_one_copy()
-  parliament.request_move(:brussels)
+  parliament.bid(:brussels)
   parliament.flush((packet, node) => node != :server(0) and packet.message is not :accepted(_, _))
   parliament.crash(0, :city(:brussels))
-  parliament.request_move(:luxembourg)
+  parliament.bid(:luxembourg)
   parliament.settle(lost: :server(2))
   parliament.expect_everyone_sees([(0, :brussels)], [1])
 }
 
 test "a sequencer that hasn't heard of the move can't acknowledge anything new" {
   var parliament = with_one_copy()
-  parliament.request_move(:brussels)
+  parliament.bid(:brussels)
   parliament.flush((_, node) => node is not :server(0) | :city(:strasbourg))
   parliament.tick_city(:strasbourg)
   parliament.flush((packet, _) => packet.message is not :refused | :read(_, _))
@@ -102,7 +102,7 @@ test "a sequencer that hasn't heard of the move can't acknowledge anything new" 
 
 test "a lone mover starts again if the longest copy is lost before anyone has fetched it" {
   var parliament = with_one_copy()
-  parliament.request_move(:brussels)
+  parliament.bid(:brussels)
   parliament.flush((packet, node) => node != :server(0) or packet.message is :seal(_))
   for _ in 0..15 {
     parliament.tick_city(:brussels)
@@ -137,7 +137,7 @@ test "an office that has every entry but lacks the last link hasn't caught up" {
   parliament.settle()
   expect parliament.is_caught_up()
 
-  parliament.request_move(:brussels)
+  parliament.bid(:brussels)
   parliament.flush((packet, node) => packet.message is not :linked(_) or node != :city(city))
   expect parliament.chain.size == 1 and parliament.offices.all(office => office.log.size == 1)
   expect not parliament.is_caught_up()
@@ -149,7 +149,7 @@ test "an office that has every entry but lacks the last link hasn't caught up" {
 
 test "a cancelled bid recovers the log where it is, with the entry that its seal found" {
   var parliament = with_one_copy()
-  parliament.request_move(:brussels)
+  parliament.bid(:brussels)
   parliament.flush((_, node) => node is not :server(1) | :server(2))
   expect parliament.cancel_bid(:brussels)
   parliament.settle()
@@ -158,7 +158,7 @@ test "a cancelled bid recovers the log where it is, with the entry that its seal
 
 test "a bid that one server has accepted can't be cancelled, since a recovery may complete it" {
   var parliament = Parliament(3)
-  parliament.request_move(:brussels)
+  parliament.bid(:brussels)
   parliament.flush((packet, node) => packet.message is not :propose(_) or node == :server(0))
   expect not parliament.cancel_bid(:brussels)
   parliament.settle(lost: :city(:brussels))
@@ -173,7 +173,7 @@ fn Parliament.meddle(edit self, edit rng: random.Rng) {
   anyone = [Node.server(rng.below(@server_count)), :city(city), :sequencer][rng.below(3)]
   match rng.below(200) {
     0 => @crash(segment, anyone)
-    1 => @request_move(city)
+    1 => @bid(city)
     2..=5 => @approve(city, french(rng.below(20)))
     6..=8 => @tick_sequencer(segment)
     9..=19 => @tick_city(city)

@@ -39,7 +39,7 @@ fn event_lines(outcome: Outcome) -> List<Text> {
 
 fn describe_event(event: Event) -> Text {
   match event {
-    :move_requested(city, segment) => "{city.title} bids to follow segment {segment}"
+    :bid_made(city, segment) => "{city.title} bids to follow segment {segment}"
     :bid_cancelled(city, segment) => "{city.title} cancels its bid to follow segment {segment}"
     :timed_out(city, segment) => "{city.title} times out, and tries to recover segment {segment}"
     :bid_renewed(city, segment, bidder) =>
@@ -49,7 +49,7 @@ fn describe_event(event: Event) -> Text {
     :sequencer_crashed(segment) => "the sequencer of segment {segment} crashes"
     :server_crashed(segment, seat, downtime) =>
       "server {seat} of segment {segment} crashes, and is down for {downtime}"
-    :server_destroyed(segment, seat) => "server {seat} of segment {segment} is lost for good"
+    :server_lost(segment, seat) => "server {seat} of segment {segment} is lost for good"
     :city_crashed(city, downtime) => "{city.title}'s mover crashes, and is down for {downtime}"
     :cut_off(city, downtime) => "{city.title} is cut off for {downtime}"
     :skipped(line) => "line {line} of the plan is skipped"

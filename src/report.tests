@@ -35,7 +35,7 @@ test "a renewed bid names both the mover and the bidder" {
 
 test describe_event {
   :server_crashed(4, 2, 300ms)    => "server 2 of segment 4 crashes, and is down for 300ms"
-  :server_destroyed(4, 2)         => "server 2 of segment 4 is lost for good"
+  :server_lost(4, 2)              => "server 2 of segment 4 is lost for good"
   :city_crashed(:brussels, 300ms) => "Brussels's mover crashes, and is down for 300ms"
   :cut_off(:luxembourg, 300ms)    => "Luxembourg is cut off for 300ms"
 }

@@ -26,14 +26,14 @@ pub data Settings {
 
 // What's worth telling of a run.
 pub type Event =
-  | move_requested(City, segment: Size)
+  | bid_made(City, segment: Size)
   | bid_cancelled(City, segment: Size)
   | timed_out(City, segment: Size)  // The city tired of waiting, and began a recovery.
   | bid_renewed(City, segment: Size, bidder: City)  // It gave up on a proposal to move the log.
   | linked(segment: Size, Link)
   | sequencer_crashed(segment: Size)
   | server_crashed(segment: Size, Seat, downtime: Duration)
-  | server_destroyed(segment: Size, Seat)
+  | server_lost(segment: Size, Seat)
   | city_crashed(City, downtime: Duration)
   | cut_off(City, downtime: Duration)
   | skipped(line: Size)
@@ -49,7 +49,7 @@ pub data Outcome {
 type Task =
   | approve(Translation)
   | race
-  | request_move(City)
+  | bid(City)
   | crash_something
   | crash_city(City)
   | cut_off_a_city
@@ -92,7 +92,7 @@ type Simulation {
 pub spec fn bid_stands(events: [(Duration, Event)], city: City, segment: Int) -> Bool {
   last = events.last() else return false
   match last.1 {
-    :move_requested(bidder, number) if bidder == city and number == segment => true
+    :bid_made(bidder, number) if bidder == city and number == segment => true
     :bid_cancelled(bidder, number) if bidder == city and number == segment => false
     else => bid_stands(events[..events.size - 1], city, segment)
   }
@@ -106,9 +106,7 @@ pub spec fn has_set_out(events: [(Duration, Event)], city: City, segment: Int) -
 }
 
 pub spec fn Event.is_attempt(self, city: City, segment: Int) -> Bool {
-  self is :move_requested(mover, number)
-      | :timed_out(mover, number)
-      | :bid_renewed(mover, number, _)
+  self is :bid_made(mover, number) | :timed_out(mover, number) | :bid_renewed(mover, number, _)
     and mover == city
     and number == segment
 }
@@ -145,11 +143,11 @@ pub fn run(settings: Settings, plan: Plan, watch: fn(Duration, Packet)) -> Outco
   }
 
   // No timeout, packet or crash makes a node bid for the log or approve a translation by itself.
-  claim never uses Segment.record_bid except [Simulation.request_move]
+  claim never uses Segment.record_bid except [Simulation.bid]
   claim never uses Office.approve except [Simulation.approve]
 
   // Bids come from a sitting, a line or a task, each of which says below when it may make one.
-  claim never uses Simulation.request_move except [
+  claim never uses Simulation.bid except [
     Simulation.bid_for_sitting,
     Simulation.try_action,
     Simulation.perform,
@@ -290,7 +288,7 @@ fn Simulation.follow_plan(edit self, watch: fn(Duration, Packet)) {
 
 // Returns false if the action can't happen.
 fn Simulation.try_action(edit self, action: Action) -> Bool {
-  claim before Simulation.request_move(_, city) { action == :bid(city) }
+  claim before Simulation.bid(_, city) { action == :bid(city) }
   claim before Parliament.cancel_bid(_, city) { action == :cancel(city) }
   claim if action is :sit(city) {
     @sittings.current_city() == city
@@ -303,11 +301,11 @@ fn Simulation.try_action(edit self, action: Action) -> Bool {
   match action {
     :approve(city, translation) => @approve(city, translation)
     :sit(city) => @sittings.begin(city, @now)
-    :bid(city) => @request_move(city)
+    :bid(city) => @bid(city)
     :cancel(city) => return @cancel_bid(city)
     :crash_sequencer => @crash_sequencer(segment)
     :crash_server(seat, downtime) => @crash_server(segment, seat, downtime)
-    :lose_server(seat) => return @destroy_if_spare(segment, seat)
+    :lose_server(seat) => return @lose_server(segment, seat)
     :crash_city(city, downtime) => @crash_city(city, downtime)
     :cut(city, downtime) => @cut_off(city, downtime)
   }
@@ -342,7 +340,7 @@ fn Simulation.tick_city(edit self, city: City) {
 
 fn Simulation.bid_for_sitting(edit self) {
   // Only the sitting city bids, and not while its office is reading a segment in that city.
-  claim before Simulation.request_move(simulation, bidder) {
+  claim before Simulation.bid(simulation, bidder) {
     parliament = simulation.parliament
     simulation.sittings.current_city() == bidder
       and parliament.segments[parliament.offices[Int(bidder)].segment()].home != bidder
@@ -350,7 +348,7 @@ fn Simulation.bid_for_sitting(edit self) {
 
   city = @sittings.current_city() else return
   segment = @parliament.offices[Int(city)].segment()
-  if @mover(segment, city).is_ready_to_bid() { @request_move(city) }
+  if @mover(segment, city).is_ready_to_bid() { @bid(city) }
 }
 
 fn Simulation.mover(self, segment: Size, city: City) -> read Mover {
@@ -359,14 +357,12 @@ fn Simulation.mover(self, segment: Size, city: City) -> read Mover {
 
 fn Simulation.perform(edit self, task: Task) {
   // Of the tasks, only a race and a random crash bid.
-  claim before Simulation.request_move(_, city) {
-    task == :request_move(city) or task == :crash_something
-  }
+  claim before Simulation.bid(_, city) { task == :bid(city) or task == :crash_something }
 
   match task {
     :approve(translation) => @approve(@any_city(), translation)
     :race => @start_race()
-    :request_move(city) => @request_move(city)
+    :bid(city) => @bid(city)
     :crash_something => @crash_something()
     :crash_city(city) => if @outages.is_up(:city(city), @now) { @crash_city(city, @any_downtime()) }
     :cut_off_a_city => @cut_off(@any_city(), @any_downtime())
@@ -401,20 +397,20 @@ fn Simulation.approve(edit self, city: City, translation: Translation) {
 fn Simulation.start_race(edit self) {
   home = @parliament.segments[@parliament.chain.size].home
   for city in City.all {
-    if city != home { @schedule_within(60ms, :request_move(city)) }
+    if city != home { @schedule_within(60ms, :bid(city)) }
   }
 }
 
-fn Simulation.request_move(edit self, city: City) {
-  claim before Parliament.request_move(_, bidder) {
+fn Simulation.bid(edit self, city: City) {
+  claim before Parliament.bid(_, bidder) {
     bidder == city and (old @outages).is_up(:city(city), old @now)
   }
 
   if not @outages.is_up(:city(city), @now) { return }
 
   // This can't call `note`, since the claims only hold again once both of these are done.
-  @events.push((@now, :move_requested(city, @parliament.offices[Int(city)].segment())))
-  @parliament.request_move(city)
+  @events.push((@now, :bid_made(city, @parliament.offices[Int(city)].segment())))
+  @parliament.bid(city)
 }
 
 // Returns false if the city has no bid that it can call off.
@@ -435,7 +431,7 @@ fn Simulation.crash_something(edit self) {
       // A mover only has something to lose in the middle of a move.
       city = @any_city()
       if not @outages.is_up(:city(city), @now) { return }
-      @request_move(city)
+      @bid(city)
       @schedule_within(50ms, :crash_city(city))
     }
   }
@@ -450,7 +446,7 @@ fn Simulation.crash_sequencer(edit self, segment: Size) {
 fn Simulation.crash_a_server(edit self, segment: Size) {
   seat = @rng.below(@parliament.server_count)
   if not @outages.is_up(:server(segment, seat), @now) { return }
-  if @rng.chance(0.5) and @destroy_if_spare(segment, seat) { return }
+  if @rng.chance(0.5) and @lose_server(segment, seat) { return }
   @crash_server(segment, seat, @any_downtime())
 }
 
@@ -461,10 +457,10 @@ fn Simulation.crash_server(edit self, segment: Size, seat: Seat, downtime: Durat
 }
 
 // Returns false, and leaves the server alone, if its segment would be left without a majority.
-fn Simulation.destroy_if_spare(edit self, segment: Size, seat: Seat) -> Bool {
-  if not @outages.destroy_if_spare(segment, seat, @parliament.server_count) { return false }
+fn Simulation.lose_server(edit self, segment: Size, seat: Seat) -> Bool {
+  if not @outages.lose_if_spare(segment, seat, @parliament.server_count) { return false }
   @parliament.crash(segment, :server(seat))
-  @note(:server_destroyed(segment, seat))
+  @note(:server_lost(segment, seat))
   true
 }
 

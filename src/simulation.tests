@@ -27,14 +27,14 @@ fn audited(settings: Settings) -> Outcome {
   expect segments.all(segment => segment.servers.size == settings.servers)
   for number, link in outcome.parliament.chain {
     expect link.home == segments[number].home
-      or outcome.events.any(((_, event)) => event == :move_requested(link.home, number))
+      or outcome.events.any(((_, event)) => event == :bid_made(link.home, number))
   }
 
   // A segment that a city has set out to close gets a successor, unless that city then crashes.
   var unanswered = Set<City>()
   for (_, event) in outcome.events {
     match event {
-      :move_requested(city, number) | :timed_out(city, number) | :bid_renewed(city, number, _) => {
+      :bid_made(city, number) | :timed_out(city, number) | :bid_renewed(city, number, _) => {
         if number == outcome.parliament.chain.size { unanswered.add(city) }
       }
       :city_crashed(city, _) => unanswered.swap_remove(city)
@@ -130,7 +130,7 @@ test "whoever brought a link about is told before it" {
   for index, event in events {
     :linked(segment, _) = event else continue
     expect events[..index].any(earlier => {
-      earlier is :move_requested(_, tried) | :timed_out(_, tried) and tried == segment
+      earlier is :bid_made(_, tried) | :timed_out(_, tried) and tried == segment
     })
   }
 }
@@ -140,7 +140,7 @@ fn Outcome.reported_aim(self, city: City, segment: Size, now: Duration) -> City?
   var aim: City? = none
   for (at, event) in @events {
     if at >= now { break }
-    if event == :move_requested(city, segment) { aim = city }
+    if event == :bid_made(city, segment) { aim = city }
     if event == :timed_out(city, segment) { aim = @parliament.segments[segment].home }
     if event is :bid_renewed(who, number, bidder) and who == city and number == segment {
       aim = bidder
@@ -167,7 +167,7 @@ test "a city that proposes a new link asks for the home that the events said it 
 test "a run waits for an office that has missed a link" {
   var simulation = Simulation(Settings { ..quiet, translations: 0 })
   simulation.network.cut_off(:luxembourg, until: 3s)
-  simulation.request_move(:brussels)
+  simulation.bid(:brussels)
   simulation.run_to_end((_, _) => {})
   expect 3s < simulation.now < 4s
   for office in simulation.parliament.offices {
@@ -190,7 +190,7 @@ fn with_a_straggler(segments: Size) -> Simulation {
   var simulation = Simulation(Settings { ..quiet, translations: 0 })
   edit parliament = simulation.parliament
   for _ in 0..segments {
-    parliament.request_move(:strasbourg)
+    parliament.bid(:strasbourg)
     while parliament.in_flight.keys().min() is some(ticket) {
       message = parliament.in_flight[ticket].message
       for node in message.recipients(parliament.server_count) {
@@ -231,7 +231,7 @@ test "any step towards catching up puts off a stall by a minute" (back: Second, 
 test "a run that only makes new segments after the trouble ends has stalled" {
   var simulation = Simulation(Settings { ..quiet, translations: 0 })
   simulation.outages.take_down(:city(:brussels), until: 24h)
-  for second in 0..120 { simulation.schedule(1s * second, :request_move(:strasbourg)) }
+  for second in 0..120 { simulation.schedule(1s * second, :bid(:strasbourg)) }
   simulation.run_to_end((_, _) => {})
   expect not simulation.is_settled() and simulation.now == 61s
   expect simulation.parliament.chain.size == 61
@@ -245,7 +245,7 @@ test "a run hasn't settled while its last segment is sealed, or has no sequencer
     simulation.crash_sequencer(0)
   } else {
     ticket = simulation.parliament.next_ticket
-    simulation.request_move(:brussels)
+    simulation.bid(:brussels)
     simulation.parliament.deliver(ticket, :server(1))
   }
 
@@ -256,12 +256,12 @@ test "a seal on one server holds a run up while that server is down, but not onc
   var simulation = Simulation(quiet)
   simulation.run_to_end((_, _) => {})
   ticket = simulation.parliament.next_ticket
-  simulation.request_move(:brussels)
+  simulation.bid(:brussels)
   simulation.parliament.deliver(ticket, :server(1))
   simulation.crash_city(:brussels, 0s)
   simulation.crash_server(0, 1, 1s)
   expect not simulation.is_settled()
-  expect simulation.destroy_if_spare(0, 1) and simulation.is_settled()
+  expect simulation.lose_server(0, 1) and simulation.is_settled()
 }
 
 test "a run hasn't settled unless a majority of the last segment's servers survives" {
@@ -270,7 +270,7 @@ test "a run hasn't settled unless a majority of the last segment's servers survi
   simulation.run_to_end((_, _) => {})
   for seat in 0..servers {
     // No run loses so many, so this overstates the cluster's size.
-    expect simulation.outages.destroy_if_spare(0, seat, server_count: 99)
+    expect simulation.outages.lose_if_spare(0, seat, server_count: 99)
     expect simulation.is_settled() == (seat < spares)
   }
 }
@@ -292,7 +292,7 @@ fn Simulation.reports_down(
   @events.any(((at, event)) => {
     at < start and match event {
       :sequencer_crashed(hit) => hit == segment and node == :sequencer
-      :server_destroyed(hit, seat) => hit == segment and node == :server(seat)
+      :server_lost(hit, seat) => hit == segment and node == :server(seat)
       :server_crashed(hit, seat, downtime) =>
         hit == segment and node == :server(seat) and end < at + downtime
       :city_crashed(city, downtime) => node == :city(city) and end < at + downtime
@@ -335,7 +335,7 @@ test "a machine that's reported down sends nothing, and hears nothing" {
 // A second after a move, so that the log is in its second segment, and away from Strasbourg.
 fn after_a_move(seed: Int) -> Simulation {
   var simulation = Simulation(Settings { ..quiet, seed, translations: 200 })
-  simulation.request_move(:brussels)
+  simulation.bid(:brussels)
   while simulation.now < 1s {
     simulation.run_one_tick((_, _) => {})
   }
@@ -347,16 +347,16 @@ fn after_a_move(seed: Int) -> Simulation {
 fn Simulation.last_event(self) -> Event { @events[@events.size - 1].1 }
 
 test "a server that's reported to crash loses its memory, and is back on time" {
-  var crashed = 0, destroyed = 0
+  var crashed = 0, lost = 0
   for seed in 0..12 {
     var simulation = after_a_move(seed)
     before = copy simulation.parliament.segments[1].servers
     simulation.crash_a_server(1)
     event = simulation.last_event()
-    if event is :server_destroyed(1, seat) {
+    if event is :server_lost(1, seat) {
       simulation.now += 24h
       expect not simulation.is_up(1, :server(seat))
-      destroyed += 1
+      lost += 1
       continue
     }
 
@@ -368,13 +368,13 @@ test "a server that's reported to crash loses its memory, and is back on time" {
     crashed += 1
   }
 
-  expect crashed > 0 and destroyed > 0
+  expect crashed > 0 and lost > 0
 }
 
 test "a city that's reported to crash forgets its move, and is back on time" {
   var simulation = after_a_move(each(0..4))
   city = each(City.all)
-  simulation.request_move(city)
+  simulation.bid(city)
   expect simulation.parliament.segments[1].movers[Int(city)].phase is :sealing(_, _)
   simulation.perform(:crash_city(city))
   :city_crashed(hit, downtime) = simulation.last_event() else panic("no crash was reported")
@@ -398,7 +398,7 @@ test "a city that crashes forgets the links that it heard ahead of its office" {
 }
 
 fn Simulation.move_to(edit self, city: City) {
-  @request_move(city)
+  @bid(city)
   for _ in 0..20 {
     @run_one_tick((_, _) => {})
   }
@@ -464,7 +464,7 @@ test "in a race, the two cities that don't have the log bid within 60 ms" {
   simulation.run_to_end((_, _) => {})
   var bidders = List<City>()
   for (at, event) in simulation.events {
-    :move_requested(city, _) = event else continue
+    :bid_made(city, _) = event else continue
     expect at <= start + 60ms
     bidders.push(city)
   }
@@ -478,7 +478,7 @@ test "a crash hits the sequencer, a server, or a city that has just bid" {
     events = audited(Settings { ..quiet, seed, crashes: 1 }).events
     victims = events.filter_map(((_, event)) => match event {
       :sequencer_crashed(0) => some(Node.sequencer)
-      :server_crashed(0, seat, _) | :server_destroyed(0, seat) => Node.server(seat)
+      :server_crashed(0, seat, _) | :server_lost(0, seat) => Node.server(seat)
       :city_crashed(city, _) => Node.city(city)
       else => none
     })
@@ -487,7 +487,7 @@ test "a crash hits the sequencer, a server, or a city that has just bid" {
     hits.add(victims[0])
     if victims[0] is :city(city) {
       (bid_at, bid) = events[0]
-      expect bid == :move_requested(city, 0)
+      expect bid == :bid_made(city, 0)
       expect events.any(((at, event)) => event is :city_crashed(_, _) and at <= bid_at + 50ms)
     }
   }
@@ -502,7 +502,7 @@ test "however many crashes overlap, a city crashes only within 50 ms of its own 
     Plan.empty(),
     (_, _) => {},
   ).events {
-    if event is :move_requested(city, _) { bid_at[city] = at }
+    if event is :bid_made(city, _) { bid_at[city] = at }
     if event is :city_crashed(city, _) { expect at <= bid_at[city] + 50ms }
   }
 }
@@ -601,7 +601,7 @@ test "a machine can be hit again the moment that it's back, and a cut is never s
 test "a planned bid that loses isn't retried" {
   outcome = planned("1 bid Brussels\n1 bid Luxembourg", Settings { ..plan_only, seed: each(0..10) })
   expect outcome.parliament.chain.size == 1
-  expect outcome.events.count(((_, event)) => event is :move_requested(_, _)) == 2
+  expect outcome.events.count(((_, event)) => event is :bid_made(_, _)) == 2
 }
 
 test "a run and its losses last until a second after the longer period" {
@@ -634,7 +634,7 @@ fn Outcome.homes(self) -> List<City> { @parliament.segments.map(segment => segme
 
 fn Outcome.bids(self) -> List<(Duration, City)> {
   @events.filter_map(((at, event)) => {
-    if event is :move_requested(city, _) { (at, city) } else { none }
+    if event is :bid_made(city, _) { (at, city) } else { none }
   })
 }
 
@@ -685,8 +685,8 @@ test "a sitting city doesn't bid while its office is reading a segment there, ev
   simulation.network.cut_off(:brussels, until: 5s)
   simulation.events.clear()
   simulation.run_to_end((_, _) => {})
-  expect simulation.events.filter(((_, event)) => event is :move_requested(_, _))
-    == [(5050ms, :move_requested(:brussels, 2))]
+  expect simulation.events.filter(((_, event)) => event is :bid_made(_, _))
+    == [(5050ms, :bid_made(:brussels, 2))]
 }
 
 test "a sitting city's bid takes the place of its own recovery" {
@@ -843,7 +843,7 @@ fn expect_plan_is_kept(unsorted: [(Hundredths, Step)], settings: Settings) {
   // The log moves only to a city that bid for it, and that didn't cancel afterwards.
   var bids = Set<(City, Size)>()
   for (_, event) in outcome.events {
-    if event is :move_requested(city, number) { bids.add((city, number)) }
+    if event is :bid_made(city, number) { bids.add((city, number)) }
     :bid_cancelled(city, number) = event else continue
     expect bids.swap_remove((city, number)) and homes[number] != city
   }
@@ -857,7 +857,7 @@ fn expect_plan_is_kept(unsorted: [(Hundredths, Step)], settings: Settings) {
   var back_at = Map<City, Duration>()
   for (now, event) in outcome.events {
     if event is :city_crashed(city, downtime) { back_at[city] = now + downtime }
-    :move_requested(city, number) = event else continue
+    :bid_made(city, number) = event else continue
     expect now >= (back_at.get(city) else 0s)
     expect steps.any(((at, step)) => 10ms * at == now and step == :bid(city))
       or (sitting_at(steps, now) == city and homes[number] != city)
