@@ -1,14 +1,15 @@
 // Which of the simulated machines are down. A sequencer has no entry, since it never comes back.
+import ./downtimes { Downtimes }
 import ./protocol { City, Seat, is_majority }
 
 pub type Machine = server(segment: Size, Seat) | city(City)
 
-pub type Outages { down_until: Map<Machine, Duration> = Map(), lost: Set<Machine> = Set() }
+pub type Outages { downtimes: Downtimes<Machine> = Downtimes(), lost: Set<Machine> = Set() }
 
 pub fn Outages.new() -> Outages { Outages {} }
 
 pub fn Outages.is_up(self, machine: Machine, now: Duration) -> Bool {
-  not @lost.has(machine) and not (@down_until.get(machine) is some(end) and now < end)
+  not @lost.has(machine) and not @downtimes.is_down(machine, now)
 }
 
 pub fn Outages.is_lost(self, segment: Size, seat: Seat) -> Bool {
@@ -16,8 +17,7 @@ pub fn Outages.is_lost(self, segment: Size, seat: Seat) -> Bool {
 }
 
 pub fn Outages.take_down(edit self, machine: Machine, until: Duration) {
-  edit end = @down_until.get_or_insert(machine, until)
-  end = max(end, until)
+  @downtimes.take_down(machine, until)
 }
 
 // Loses a server for good and returns true, unless that would leave its segment without a majority.
