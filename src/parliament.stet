@@ -130,6 +130,13 @@ pub fn Parliament.new(server_count: Size) -> Parliament {
   }
 }
 
+// The segment that the city's office is reading, which is the one that the city would try to close.
+pub fn Parliament.segment_read_by(self, city: City) -> Size {
+  claim result == @offices[Int(city)].chain.size  // Other claims rely on what this means.
+
+  @offices[Int(city)].segment()
+}
+
 pub fn Parliament.approve(edit self, city: City, translation: Translation) {
   claim was_approved(translation, @offices)
   claim every index, before in old @offices {
@@ -208,13 +215,13 @@ pub fn Parliament.bid(edit self, city: City) {
     every bidder: City {
       @has_bid(bidder, number)
         == ((old self).has_bid(bidder, number)
-          or (bidder == city and number == @offices[Int(city)].segment()))
+          or (bidder == city and number == @segment_read_by(city)))
     }
   }
 
-  claim @stays_engaged(old self) and @is_engaged(city, @offices[Int(city)].segment())
+  claim @stays_engaged(old self) and @is_engaged(city, @segment_read_by(city))
 
-  segment = @offices[Int(city)].segment()
+  segment = @segment_read_by(city)
   @segments[segment].record_bid(city)
   @step(segment, :city(city), :begin_move(city, city))
 }
@@ -227,19 +234,19 @@ pub fn Parliament.cancel_bid(edit self, city: City) -> Bool {
     every bidder: City {
       @has_bid(bidder, number)
         == ((old self).has_bid(bidder, number)
-          and not (result and bidder == city and number == @offices[Int(city)].segment()))
+          and not (result and bidder == city and number == @segment_read_by(city)))
     }
   }
 
   claim @stays_engaged(old self)
 
-  @segments[@offices[Int(city)].segment()].cancel_bid(city)
+  @segments[@segment_read_by(city)].cancel_bid(city)
 }
 
 pub fn Parliament.tick_city(edit self, city: City) {
   claim @has_same_bids(old self) and @stays_engaged(old self)
 
-  @step(@offices[Int(city)].segment(), :city(city), :tick(:city(city)))
+  @step(@segment_read_by(city), :city(city), :tick(:city(city)))
   @send_requests(city)
 }
 
@@ -323,7 +330,7 @@ fn Parliament.send_requests(edit self, city: City) {
       == Packet { segment: office.segment(), sender: :city(city), message }
   }
 
-  segment = @offices[Int(city)].segment()
+  segment = @segment_read_by(city)
   for message in @offices[Int(city)].requests() {
     @segments[segment].record_request(message)
     @send(Packet { segment, sender: :city(city), message })

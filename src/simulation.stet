@@ -325,7 +325,7 @@ fn target(action: Action) -> Node? {
 
 fn Simulation.tick_city(edit self, city: City) {
   if not @outages.is_up(:city(city), @now) { return }
-  segment = @parliament.offices[Int(city)].segment()
+  segment = @parliament.segment_read_by(city)
   round = @mover(segment, city).ballot.round
   @parliament.tick_city(city)
   mover = @mover(segment, city)
@@ -343,11 +343,11 @@ fn Simulation.bid_for_sitting(edit self) {
   claim before Simulation.bid(simulation, bidder) {
     parliament = simulation.parliament
     simulation.sittings.current_city() == bidder
-      and parliament.segments[parliament.offices[Int(bidder)].segment()].home != bidder
+      and parliament.segments[parliament.segment_read_by(bidder)].home != bidder
   }
 
   city = @sittings.current_city() else return
-  segment = @parliament.offices[Int(city)].segment()
+  segment = @parliament.segment_read_by(city)
   if @mover(segment, city).is_ready_to_bid() { @bid(city) }
 }
 
@@ -409,14 +409,14 @@ fn Simulation.bid(edit self, city: City) {
   if not @outages.is_up(:city(city), @now) { return }
 
   // This can't call `note`, since the claims only hold again once both of these are done.
-  @events.push((@now, :bid_made(city, @parliament.offices[Int(city)].segment())))
+  @events.push((@now, :bid_made(city, @parliament.segment_read_by(city))))
   @parliament.bid(city)
 }
 
 // Returns false if the city has no bid that it can call off.
 fn Simulation.cancel_bid(edit self, city: City) -> Bool {
   if not @parliament.cancel_bid(city) { return false }
-  @note(:bid_cancelled(city, @parliament.offices[Int(city)].segment()))
+  @note(:bid_cancelled(city, @parliament.segment_read_by(city)))
   true
 }
 
@@ -468,7 +468,7 @@ fn Simulation.lose_server(edit self, segment: Size, seat: Seat) -> Bool {
 // be very far behind, and a mover ahead of its office has nothing to lose until it hears a packet.
 fn Simulation.crash_city(edit self, city: City, downtime: Duration) {
   @note(:city_crashed(city, downtime))
-  @parliament.crash(@parliament.offices[Int(city)].segment(), :city(city))
+  @parliament.crash(@parliament.segment_read_by(city), :city(city))
   if @heard_early.swap_remove(city) is some(segments) {
     for segment in segments { @parliament.crash(segment, :city(city)) }
   }
@@ -493,7 +493,7 @@ fn Simulation.deliver(edit self, ticket: Ticket, segment: Size, node: Node) {
   if not @is_up(segment, node) { return }
   was_last = segment == @parliament.chain.size
   if node is :city(city) {
-    if segment > @parliament.offices[Int(city)].segment() {
+    if segment > @parliament.segment_read_by(city) {
       @heard_early.get_or_insert(city, Set()).add(segment)
     }
 
