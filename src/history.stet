@@ -11,7 +11,7 @@ pub spec data History {
   bidders: SpecSet<City>,  // The cities that have bid for the next segment, and not cancelled.
   sent: SpecSet<Message>,
   order: List<Translation>,  // What the sequencer has asked the servers to store.
-  settled: Int,              // How much of that is permanent, by an acknowledgment or by the link.
+  permanent_count: Int,      // How much of that is permanent, by an acknowledgment or by the link.
   link: Link?,
 }
 
@@ -22,7 +22,7 @@ pub spec fn History.blank(home: City, server_count: Int) -> History {
     bidders: SpecSet<City>(),
     sent: SpecSet<Message>(),
     order: [],
-    settled: 0,
+    permanent_count: 0,
     link: none,
   }
 }
@@ -30,7 +30,7 @@ pub spec fn History.blank(home: City, server_count: Int) -> History {
 pub spec fn History.has(self, message: Message) -> Bool { @sent.has(message) }
 
 pub spec fn History.permanent(self) -> [Translation] {
-  if 0 <= @settled <= @order.size { @order[..@settled] } else { [] }
+  if 0 <= @permanent_count <= @order.size { @order[..@permanent_count] } else { [] }
 }
 
 pub spec fn History.after(self, output: Message?) -> History {
@@ -42,8 +42,12 @@ pub spec fn History.after(self, output: Message?) -> History {
       sent,
       order: @order[..run.offset] + run.entries,
     }
-    :acknowledged(run) => History { ..self, sent, settled: max(@settled, run.end()) }
-    :linked(link) => History { ..self, sent, settled: link.length, link }
+    :acknowledged(run) => History {
+      ..self,
+      sent,
+      permanent_count: max(@permanent_count, run.end()),
+    }
+    :linked(link) => History { ..self, sent, permanent_count: link.length, link }
     else => History { ..self, sent }
   }
 }
@@ -142,8 +146,8 @@ pub spec fn History.is_safe(self, proposal: Proposal) -> Bool {
 pub spec fn History.vouches_for(self, message: Message) -> Bool {
   match message {
     :store(run) | :fetched(_, run) => run.is_part_of(@order)
-    :acknowledged(run) | :page(_, run) => run.is_part_of(@order) and run.end() <= @settled
-    :heartbeat(acknowledged) => acknowledged <= @settled
+    :acknowledged(run) | :page(_, run) => run.is_part_of(@order) and run.end() <= @permanent_count
+    :heartbeat(acknowledged) => acknowledged <= @permanent_count
     :sealed(_, ballot, Report { vote: some(vote), .. }) =>
       @has(:propose(vote)) and not ballot.is_before(vote.ballot)
     :propose(proposal) => @is_safe(proposal) and @may_go_to(proposal.link.home)
@@ -207,14 +211,14 @@ pub spec fn History.allows(self, output: Message?) -> Bool {
 }
 
 pub spec fn History.is_lawful(self) -> Bool {
-  0 <= @settled <= @order.size
+  0 <= @permanent_count <= @order.size
     and (every message: Message { not @has(message) or @vouches_for(message) })
     and @is_consistent()
     and @is_valid_order(@order)
     and if @link is some(link) {
-      @settled == link.length and @is_final(link)
+      @permanent_count == link.length and @is_final(link)
     } else {
-      @is_stored(@settled)
+      @is_stored(@permanent_count)
     }
 }
 
@@ -224,8 +228,8 @@ pub spec fn History.leads_to(self, later: History) -> Bool {
     and (every city: City { not @may_go_to(city) or later.may_go_to(city) })
     and (every message: Message { not @has(message) or later.has(message) })
     and @order.is_prefix_of(later.order)
-    and @settled <= later.settled
-    and (@link is none or (later.link == @link and later.settled == @settled))
+    and @permanent_count <= later.permanent_count
+    and (@link is none or (later.link == @link and later.permanent_count == @permanent_count))
 }
 
 // No node speaks for another, and only an office submits translations.

@@ -2,7 +2,7 @@
 // plays the network, and may deliver any message to any node, late, repeatedly or never.
 import ./history { final_link_was_wanted, is_distinct }
 import ./office { Office }
-import ./protocol { City, Link, Message, Node, Run, Seat, Translation }
+import ./protocol { City, Link, Message, Node, Run, Seat, Translation, is_majority }
 import ./segment { Segment, Step, a_survivor_holds_permanent_entries }
 
 pub const first_home = City.strasbourg
@@ -66,7 +66,7 @@ pub type Parliament {
   claim every number, segment in @segments {
     segment.past.link == @chain.get(number) and is_in_place(segment, @log)
   }
-  claim @log.size == @segments[@chain.size].start + @segments[@chain.size].past.settled
+  claim @log.size == @segments[@chain.size].start + @segments[@chain.size].past.permanent_count
   claim every office in @offices { office.start == @segments[office.chain.size].start }
   claim every segment in @segments {
     every entry: Translation {
@@ -151,8 +151,12 @@ pub fn Parliament.approve(edit self, city: City, translation: Translation) {
   @offices[Int(city)].approve(translation)
 }
 
+// A run asks two questions before it ends: whether the offices have caught up, and whether the log
+// is writable. Each has a spec, which is written apart so that one slip can't change both.
+// `simulation.run` claims that a run which has settled meets both specs.
+
 // Every office has adopted every link, and has read the whole log, which has all that was approved.
-pub spec fn Parliament.has_converged(self) -> Bool {
+pub spec fn Parliament.is_caught_up_spec(self) -> Bool {
   every office in @offices {
     office.chain == @chain
       and office.log == @log
@@ -160,8 +164,17 @@ pub spec fn Parliament.has_converged(self) -> Bool {
   }
 }
 
+pub fn Parliament.is_caught_up(self) -> Bool {
+  claim result == @is_caught_up_spec()
+
+  // Offices can only differ in how far they've read, so it's enough to compare sizes.
+  @offices.all(office => office.pending.is_empty())
+    and @offices.all(office => office.chain.size == @chain.size)
+    and @offices.all(office => office.log.size == @offices[0].log.size)
+}
+
 // The last segment can take translations, and no city is partway through closing it.
-pub spec fn Parliament.is_at_rest(self, is_lost: fn(Seat) -> Bool) -> Bool {
+pub spec fn Parliament.is_writable_spec(self, is_lost: fn(Seat) -> Bool) -> Bool {
   @segments.last() is some(last)
     and last.sequencer is not none
     and 2 * last.servers.count(server => not is_lost(server.seat)) > @server_count
@@ -171,13 +184,14 @@ pub spec fn Parliament.is_at_rest(self, is_lost: fn(Seat) -> Bool) -> Bool {
     and every mover in last.movers { mover.phase is :watching }
 }
 
-pub fn Parliament.is_caught_up(self) -> Bool {
-  claim result == @has_converged()
-
-  // Offices can only differ in how far they've read, so it's enough to compare sizes.
-  @offices.all(office => office.pending.is_empty())
-    and @offices.all(office => office.chain.size == @chain.size)
-    and @offices.all(office => office.log.size == @offices[0].log.size)
+// A move is under way from when it begins, even if no server has heard of it yet. A seal on a
+// server that's lost for good stops nothing while a majority survives, and nothing will undo it.
+pub fn Parliament.is_writable(self, is_lost: fn(Seat) -> Bool) -> Bool {
+  newest = @segments[@chain.size]
+  newest.sequencer is not none
+    and is_majority(newest.servers.count(server => not is_lost(server.seat)), newest.servers.size)
+    and newest.servers.all(server => not server.is_sealed() or is_lost(server.seat))
+    and newest.movers.all(mover => mover.phase is :watching)
 }
 
 // The city has bid to follow the segment, and hasn't cancelled since.

@@ -2,7 +2,7 @@
 // and returns the message that it sends.
 import ./history { History, majorities_meet, may_send, stays_lawful }
 import ./mover { Mover }
-import ./protocol { City, Message, Node, Proposal, Seat, is_majority }
+import ./protocol { City, Message, Node, Proposal }
 import ./sequencer { Sequencer }
 import ./server { Server }
 
@@ -41,15 +41,6 @@ pub fn Segment.new(home: City, start: Size, server_count: Size) -> Segment {
     movers: City.all.map(city => Mover(city, home, server_count)),
     past: proof_only(History.blank(home, server_count)),
   }
-}
-
-// A move is under way from when it begins, even if no server has heard of it yet. A seal on a
-// server that's lost for good stops nothing while a majority survives, and nothing will undo it.
-pub fn Segment.is_undisturbed(self, is_lost: fn(Seat) -> Bool) -> Bool {
-  @sequencer is not none
-    and is_majority(@servers.count(server => not is_lost(server.seat)), @servers.size)
-    and @servers.all(server => not server.is_sealed() or is_lost(server.seat))
-    and @movers.all(mover => mover.phase is :watching)
 }
 
 // The city is trying to close the segment, or has heard that it's closed.
@@ -134,7 +125,7 @@ pub fn Segment.cancel_bid(edit self, city: City) -> Bool {
 }
 
 pub proof fn majority_holds_permanent_entries(segment: Segment) {
-  require segment.past.settled > 0
+  require segment.past.permanent_count > 0
 
   spec permanent = segment.past.permanent()
   claim 2 * segment.servers.count(server => permanent.is_prefix_of(server.entries))

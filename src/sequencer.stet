@@ -62,7 +62,7 @@ fn held_by_majority(stored: [Size], at_least: Size) -> Size {
 // What the sequencer believes is true of the history.
 pub spec fn Sequencer.fits(self, past: History) -> Bool {
   @entries == past.order
-    and @acknowledged <= past.settled
+    and @acknowledged <= past.permanent_count
     and (every entry in @entries { @seen.has(entry) })
     and @stored.size == past.server_count
     and every seat in 0..@stored.size {

@@ -125,7 +125,7 @@ fn Server.adopt(edit self, link: Link) -> Message? {
 // What the server believes is true of the history, and it remembers all that it has said.
 pub spec fn Server.fits(self, past: History) -> Bool {
   @entries.is_prefix_of(past.order)
-    and @acknowledged <= past.settled
+    and @acknowledged <= past.permanent_count
     and (@link is none or @link == past.link)
     and (if @waiting is some(proposal) { past.has(:propose(proposal)) })
     and (if @vote is some(vote) { past.has(:propose(vote)) and @has_promised(vote.ballot) })

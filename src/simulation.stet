@@ -116,9 +116,11 @@ const stall_limit = 1m
 
 // Runs until every office has read every translation. `watch` sees each packet as it's sent.
 pub fn run(settings: Settings, plan: Plan, watch: fn(Duration, Packet)) -> Outcome {
-  claim if result.is_settled { result.parliament.has_converged() }
+  claim if result.is_settled { result.parliament.is_caught_up_spec() }
   claim if result.is_settled {
-    result.parliament.is_at_rest(seat => result.outages.is_lost(result.parliament.chain.size, seat))
+    result.parliament.is_writable_spec(
+      seat => result.outages.is_lost(result.parliament.chain.size, seat)
+    )
   }
 
   claim if result.is_settled and plan.last_to_sit() is some(city) {
@@ -225,12 +227,13 @@ fn Simulation.schedule_within(edit self, span: Duration, task: Task) {
   @schedule(@now + delay, task)
 }
 
-// This is asked at every tick, so it mustn't take longer as the log or the chain grows.
+// A run has settled once the trouble is over and there's nothing left to wait for. This is asked at
+// every tick, so it mustn't take longer as the log or the chain grows.
 fn Simulation.is_settled(self) -> Bool {
-  newest = @parliament.segments[@parliament.chain.size]
+  newest = @parliament.chain.size
   @now >= @calm_at
-    and (@last_to_sit is none or @last_to_sit == newest.home)
-    and newest.is_undisturbed(seat => @outages.is_lost(@parliament.chain.size, seat))
+    and (@last_to_sit is none or @last_to_sit == @parliament.segments[newest].home)
+    and @parliament.is_writable(seat => @outages.is_lost(newest, seat))
     and @parliament.is_caught_up()
 }
 

@@ -28,7 +28,7 @@ proof fn nothing_is_undone(past: History, message: Message) {
     if past.link is some(first) {
       one_final_link(past, first, link)
     } else {
-      final_link_covers(past, link, past.settled)
+      final_link_covers(past, link, past.permanent_count)
     }
   }
 }

@@ -29,11 +29,12 @@ proof fn count_at_most<A: Exact, B: Exact>(xs: [A], f: fn(A) -> Bool, ys: [B], g
 
 // The servers that voted for the link, or else those that confirmed the entries, still have them.
 proof fn majority_is_long_enough(segment: Segment) {
-  require segment.past.settled > 0
+  require segment.past.permanent_count > 0
 
   spec past = segment.past
   spec servers = segment.servers
-  spec goal = 2 * servers.count(server => server.entries.size >= past.settled) > servers.size
+  spec goal =
+    2 * servers.count(server => server.entries.size >= past.permanent_count) > servers.size
   claim goal
 
   prove every proposal: Proposal {
@@ -45,18 +46,18 @@ proof fn majority_is_long_enough(segment: Segment) {
       votes,
       has_voted => has_voted,
       servers,
-      server => server.entries.size >= past.settled,
+      server => server.entries.size >= past.permanent_count,
     )
   }
 
   prove every stored: List<Size> {
-    if past.shows_stored(stored, past.settled) { goal }
+    if past.shows_stored(stored, past.permanent_count) { goal }
   } by {
     count_at_most(
       stored,
-      held => held >= past.settled,
+      held => held >= past.permanent_count,
       servers,
-      server => server.entries.size >= past.settled,
+      server => server.entries.size >= past.permanent_count,
     )
   }
 }
@@ -69,7 +70,7 @@ pub proof fn a_survivor_holds_permanent_entries(segment: Segment, is_lost: [Bool
     not is_lost[seat] and permanent.is_prefix_of(segment.servers[seat].entries)
   }
 
-  if segment.past.settled > 0 { majority_holds_permanent_entries(segment) }
+  if segment.past.permanent_count > 0 { majority_holds_permanent_entries(segment) }
   majorities_meet(
     is_lost,
     lost => not lost,
