@@ -62,6 +62,10 @@ pub type Parliament {
   claim every office in @offices {
     office.log.is_prefix_of(@log) and office.chain.is_prefix_of(@chain)
   }
+  // Only these two methods make a bid or call one off.
+  claim every method except [bid, cancel_bid] { @has_same_bids(old self) }
+  // No city gives up on closing a segment. `crash` and `step` claim it of all but a crashed city.
+  claim every method except [crash, step] { @stays_engaged(old self) }
   // The rest tie the log, the offices and the packets to each segment's history.
   claim every number, segment in @segments {
     segment.past.link == @chain.get(number) and is_in_place(segment, @log)
@@ -120,6 +124,36 @@ spec fn is_in_place(segment: Segment, log: [Translation]) -> Bool {
 
 spec fn was_sent(packet: Packet, segments: [Segment]) -> Bool {
   packet.segment < segments.size and segments[packet.segment].past.has(packet.message)
+}
+
+// The city has bid to follow the segment, and hasn't cancelled since.
+pub spec fn Parliament.has_bid(self, city: City, segment: Int) -> Bool {
+  0 <= segment < @segments.size and @segments[segment].past.bidders.has(city)
+}
+
+pub spec fn Parliament.has_same_bids(self, other: Parliament) -> Bool {
+  every segment: Int {
+    every city: City { @has_bid(city, segment) == other.has_bid(city, segment) }
+  }
+}
+
+// A city is engaged with a segment while it's trying to close it, or has heard that it's closed.
+pub spec fn Parliament.is_engaged(self, city: City, segment: Int) -> Bool {
+  0 <= segment < @segments.size and @segments[segment].is_engaged(city)
+}
+
+// No city has given up on closing a segment.
+pub spec fn Parliament.stays_engaged(self, before: Parliament) -> Bool {
+  @stays_engaged_except(none, before)
+}
+
+// The same, apart from a city that has just crashed.
+pub spec fn Parliament.stays_engaged_except(self, crashed: Node?, before: Parliament) -> Bool {
+  every segment: Int {
+    every city: City {
+      if before.is_engaged(city, segment) and crashed != :city(city) { @is_engaged(city, segment) }
+    }
+  }
 }
 
 pub fn Parliament.new(server_count: Size) -> Parliament {
@@ -194,34 +228,6 @@ pub fn Parliament.is_writable(self, is_lost: fn(Seat) -> Bool) -> Bool {
     and newest.movers.all(mover => mover.phase is :watching)
 }
 
-// The city has bid to follow the segment, and hasn't cancelled since.
-pub spec fn Parliament.has_bid(self, city: City, segment: Int) -> Bool {
-  0 <= segment < @segments.size and @segments[segment].past.bidders.has(city)
-}
-
-pub spec fn Parliament.has_same_bids(self, other: Parliament) -> Bool {
-  every segment: Int {
-    every city: City { @has_bid(city, segment) == other.has_bid(city, segment) }
-  }
-}
-
-pub spec fn Parliament.is_engaged(self, city: City, segment: Int) -> Bool {
-  0 <= segment < @segments.size and @segments[segment].is_engaged(city)
-}
-
-// No city has given up on closing a segment.
-pub spec fn Parliament.stays_engaged(self, before: Parliament) -> Bool {
-  @stays_engaged_except(none, before)
-}
-
-pub spec fn Parliament.stays_engaged_except(self, crashed: Node?, before: Parliament) -> Bool {
-  every segment: Int {
-    every city: City {
-      if before.is_engaged(city, segment) and crashed != :city(city) { @is_engaged(city, segment) }
-    }
-  }
-}
-
 // The city tries to close the latest segment that it knows of, and bring the log to itself.
 pub fn Parliament.bid(edit self, city: City) {
   // It bids for no other city, and for no other segment.
@@ -233,7 +239,7 @@ pub fn Parliament.bid(edit self, city: City) {
     }
   }
 
-  claim @stays_engaged(old self) and @is_engaged(city, @segment_read_by(city))
+  claim @is_engaged(city, @segment_read_by(city))
 
   segment = @segment_read_by(city)
   @segments[segment].record_bid(city)
@@ -252,26 +258,20 @@ pub fn Parliament.cancel_bid(edit self, city: City) -> Bool {
     }
   }
 
-  claim @stays_engaged(old self)
-
   @segments[@segment_read_by(city)].cancel_bid(city)
 }
 
 pub fn Parliament.tick_city(edit self, city: City) {
-  claim @has_same_bids(old self) and @stays_engaged(old self)
-
   @step(@segment_read_by(city), :city(city), :tick(:city(city)))
   @send_requests(city)
 }
 
 pub fn Parliament.tick_sequencer(edit self, segment: Size) {
-  claim @has_same_bids(old self) and @stays_engaged(old self)
-
   @step(segment, :sequencer, :tick(:sequencer))
 }
 
 pub fn Parliament.crash(edit self, segment: Size, node: Node) {
-  claim @has_same_bids(old self) and @stays_engaged_except(node, old self)
+  claim @stays_engaged_except(node, old self)
   claim @segments[segment].has_crashed(node, (old @segments)[segment])
 
   @step(segment, node, :crash(node))
@@ -279,8 +279,6 @@ pub fn Parliament.crash(edit self, segment: Size, node: Node) {
 
 // The packet stays in flight until it's discarded.
 pub fn Parliament.deliver(edit self, ticket: Ticket, node: Node) {
-  claim @has_same_bids(old self) and @stays_engaged(old self)
-
   packet = @in_flight.get(ticket) else panic("a discarded packet was delivered")
   @step(packet.segment, node, :receive(node, packet.message))
 
@@ -300,13 +298,9 @@ fn Parliament.step(edit self, segment: Size, sender: Node, step: Step) {
     destination == city and segment < @segments.size and @segments[segment].past.may_go_to(city)
   }
 
-  claim @has_same_bids(old self)
   claim @stays_engaged_except(if step is :crash(node) { node } else { none }, old self)
   claim if step is :begin_move(city, _) { @is_engaged(city, segment) }
   claim every number, before in old @segments { before.past.leads_to(@segments[number].past) }
-  claim every number, before in old @segments {
-    identical(@segments[number].past.bidders, before.past.bidders)
-  }
 
   message = @segments[segment].step(step) else return
   if segment == @chain.size {
@@ -334,8 +328,6 @@ fn Parliament.tell_office(edit self, city: City, packet: Packet) -> Bool {
 }
 
 fn Parliament.send_requests(edit self, city: City) {
-  claim @has_same_bids(old self) and @stays_engaged(old self)
-
   // It sends just what the office asks for, about the segment that the office has reached.
   spec office = (old @offices)[Int(city)]
   claim @next_ticket == old @next_ticket + office.requests().size
