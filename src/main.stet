@@ -4,7 +4,8 @@ import io
 import ./network { Percent }
 import ./plan { BadLine, Plan }
 import ./report
-import ./simulation { ServerCount, Settings }
+import ./settings { ServerCount, Settings }
+import ./simulation
 
 const defaults = Settings {}
 const defaults_with_a_plan = Settings { translations: 0, moves: 0, crashes: 0, partitions: 0 }

@@ -1,8 +1,9 @@
 // Describes a run: what happened, the chain, its entries, and how each sitting fared.
+import ./events { Event }
 import ./office { Office }
 import ./parliament { Packet, first_home }
 import ./protocol { City, Translation }
-import ./simulation { Event, Outcome }
+import ./simulation { Outcome }
 import ./sittings { Sitting }
 
 // A segment as a reader sees it, with the positions from `start` up to but not including `end`.

@@ -1,42 +1,16 @@
 // Runs a parliament on a simulated clock and network. The same inputs always give the same run.
 import random
+import ./events { Event, bid_stands, has_set_out }
 import ./mover { Mover }
-import ./network { Network, Percent }
+import ./network { Network }
 import ./office { Office }
 import ./outages { Outages }
 import ./parliament { Packet, Parliament, Ticket, moves_only_to_a_bidder }
 import ./plan { Action, Line, Plan }
-import ./protocol { City, Language, Link, Node, Seat, Translation }
+import ./protocol { City, Language, Node, Seat, Translation }
 import ./segment { Segment }
+import ./settings { Settings }
 import ./sittings { Sitting, Sittings }
-
-// A Size that isn't 0. It's spelled out, or --help would print the limits of both types.
-pub type ServerCount = Int where 1 <= it <= 1 << 56
-
-// The translations and the incidents are random ones, which come on top of any plan.
-pub data Settings {
-  seed: Int = 1,
-  translations: Size = 24,
-  moves: Size = 2,
-  crashes: Size = 3,
-  partitions: Size = 1,
-  servers: ServerCount = 3,
-  loss: Percent = 5,
-}
-
-// What's worth telling of a run.
-pub type Event =
-  | bid_made(City, segment: Size)
-  | bid_cancelled(City, segment: Size)
-  | timed_out(City, segment: Size)  // The city tired of waiting, and began a recovery.
-  | bid_renewed(City, segment: Size, bidder: City)  // It gave up on a proposal to move the log.
-  | linked(segment: Size, Link)
-  | sequencer_crashed(segment: Size)
-  | server_crashed(segment: Size, Seat, downtime: Duration)
-  | server_lost(segment: Size, Seat)
-  | city_crashed(City, downtime: Duration)
-  | cut_off(City, downtime: Duration)
-  | skipped(line: Size)
 
 pub data Outcome {
   parliament: Parliament,
@@ -87,29 +61,6 @@ type Simulation {
       if has_set_out(@events, city, segment) { @parliament.is_engaged(city, segment) }
     }
   }
-
-// The events say that the city bid to follow the segment, and not that it cancelled afterwards.
-pub spec fn bid_stands(events: [(Duration, Event)], city: City, segment: Int) -> Bool {
-  last = events.last() else return false
-  match last.1 {
-    :bid_made(bidder, number) if bidder == city and number == segment => true
-    :bid_cancelled(bidder, number) if bidder == city and number == segment => false
-    else => bid_stands(events[..events.size - 1], city, segment)
-  }
-}
-
-// The events say that the city set out to close the segment, and not that it crashed afterwards.
-pub spec fn has_set_out(events: [(Duration, Event)], city: City, segment: Int) -> Bool {
-  last = events.last() else return false
-  if last.1 is :city_crashed(crashed, _) and crashed == city { return false }
-  last.1.is_attempt(city, segment) or has_set_out(events[..events.size - 1], city, segment)
-}
-
-pub spec fn Event.is_attempt(self, city: City, segment: Int) -> Bool {
-  self is :bid_made(mover, number) | :timed_out(mover, number) | :bid_renewed(mover, number, _)
-    and mover == city
-    and number == segment
-}
 
 const tick_period = 50ms
 const stall_limit = 1m

@@ -1,5 +1,7 @@
 import ./audit { Audit }
+import ./protocol { Link }
 import ./samples { french, plan_of }
+import ./settings { ServerCount }
 
 // Runs a simulation, and checks that it kept every rule and got every translation to every office.
 fn audited(settings: Settings) -> Outcome {
