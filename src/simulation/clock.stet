@@ -1,0 +1,67 @@
+// Moves time on: the nodes tick at a fixed period, and tasks come due in between.
+part of simulation
+
+const tick_period = 50ms
+
+type Task =
+  | approve(Translation)
+  | race
+  | bid(City)
+  | crash_something
+  | crash_city(City)
+  | cut_off_a_city
+  | deliver(Ticket, segment: Size, Node)
+  | discard(Ticket)
+
+type Scheduled { at: Duration, task: Task }
+
+fn is_sooner(a: Scheduled, b: Scheduled) -> Bool { a.at < b.at }
+
+fn Simulation.schedule(edit self, at: Duration, task: Task) {
+  @agenda.push(Scheduled { at, task }, is_sooner)
+}
+
+fn Simulation.run_one_tick(edit self, watch: fn(Duration, Packet)) {
+  @follow_plan(watch)
+  @sequencers.retain(segment => @parliament.segments[segment].sequencer is not none)
+  for segment in @sequencers { @parliament.tick_sequencer(segment) }
+  for city in City.all { @tick_city(city) }
+  @bid_for_sitting()
+  @post_new_packets(watch)
+
+  end = @now + tick_period
+  while @to_come.first()?.at is some(at) and at < end {
+    @advance_to(at, watch)
+    @follow_plan(watch)
+  }
+
+  @advance_to(end, watch)
+}
+
+// Performs the tasks that are due before `end`.
+fn Simulation.advance_to(edit self, end: Duration, watch: fn(Duration, Packet)) {
+  while @agenda.peek() is some(next) and next.at < end {
+    Scheduled { at, task } = @agenda.pop(is_sooner) else panic("the agenda isn't empty")
+    @now = at
+    @perform(task)
+    @post_new_packets(watch)
+  }
+
+  @now = end
+}
+
+fn Simulation.perform(edit self, task: Task) {
+  // Of the tasks, only a race and a random crash bid.
+  claim before Simulation.bid(_, city) { task == :bid(city) or task == :crash_something }
+
+  match task {
+    :approve(translation) => @approve(@any_city(), translation)
+    :race => @start_race()
+    :bid(city) => @bid(city)
+    :crash_something => @crash_something()
+    :crash_city(city) => if @outages.is_up(:city(city), @now) { @crash_city(city, @any_downtime()) }
+    :cut_off_a_city => @cut_off(@any_city(), @any_downtime())
+    :deliver(ticket, segment, node) => @deliver(ticket, segment, node)
+    :discard(ticket) => @parliament.discard(ticket)
+  }
+}

@@ -1,0 +1,61 @@
+// The random translations, races, crashes and cut-offs that the settings ask for.
+part of simulation
+
+// The first translations that the plan doesn't approve.
+fn random_translations(count: Size, plan: Plan) -> List<Translation> {
+  taken = plan.translations()
+  var chosen = List<Translation>(), number: Size = 0
+  while chosen.size < count {
+    translation = nth_translation(number)
+    if not taken.has(translation) { chosen.push(translation) }
+    number += 1
+  }
+
+  chosen
+}
+
+fn nth_translation(number: Size) -> Translation {
+  languages = Language.all
+  Translation {
+    document: number / languages.size + 1,
+    language: languages[number % languages.size],
+  }
+}
+
+fn Simulation.start_race(edit self) {
+  home = @parliament.segments[@parliament.chain.size].home
+  for city in City.all {
+    if city != home { @schedule_within(60ms, :bid(city)) }
+  }
+}
+
+fn Simulation.crash_something(edit self) {
+  segment = @parliament.chain.size
+  match @rng.below(3) {
+    0 => @crash_sequencer(segment)
+    1 => @crash_a_server(segment)
+    else => {
+      // A mover only has something to lose in the middle of a move.
+      city = @any_city()
+      if not @outages.is_up(:city(city), @now) { return }
+      @bid(city)
+      @schedule_within(50ms, :crash_city(city))
+    }
+  }
+}
+
+fn Simulation.crash_a_server(edit self, segment: Size) {
+  seat = @rng.below(@parliament.server_count)
+  if not @outages.is_up(:server(segment, seat), @now) { return }
+  if @rng.chance(0.5) and @lose_server(segment, seat) { return }
+  @crash_server(segment, seat, @any_downtime())
+}
+
+fn Simulation.schedule_within(edit self, span: Duration, task: Task) {
+  delay = Duration.from_ms(@rng.between(0, span.ms()))
+  @schedule(@now + delay, task)
+}
+
+fn Simulation.any_city(edit self) -> City { City.all[@rng.below(City.all.size)] }
+
+fn Simulation.any_downtime(edit self) -> Duration { 100ms * @rng.between(1, 9) }
