@@ -1,5 +1,4 @@
-import ./audit { Audit }
-import ./protocol { Link }
+import ./run_audit { run_and_audit }
 import ./samples { french, plan_of }
 import ./settings { ServerCount }
 
@@ -31,20 +30,16 @@ fn planned(text: Str, settings: Settings = plan_only) -> Outcome {
 
 fn Outcome.homes(self) -> List<City> { @parliament.segments.map(segment => segment.home) }
 
-// Runs a simulation, and checks that it kept every rule and got every translation to every office.
+// Audits a run that has no plan, and checks that every office got every translation, in order.
 fn audited(settings: Settings) -> Outcome {
-  var audit = Audit(), submitters = Map<Translation, Node>()
-  outcome = run(settings, Plan.empty(), (_, packet) => {
-    audit.observe(packet)
+  var submitters = Map<Translation, Node>()
+  outcome = run_and_audit(settings, Plan.empty(), packet => {
     if packet.message is :submit(translation) { submitters[translation] = packet.sender }
   })
 
-  audit.check(outcome.parliament)
-  expect outcome.is_settled
   approved = List.filled_by(settings.translations, number => nth_translation(number))
   for office in outcome.parliament.offices {
     expect Set.of(office.log) == Set.of(approved)
-    expect office.chain == outcome.parliament.chain
 
     // Each translation is approved in just one city, so no other can overtake with it.
     for city in City.all {
@@ -53,26 +48,6 @@ fn audited(settings: Settings) -> Outcome {
     }
   }
 
-  segments = outcome.parliament.segments
-  expect segments.all(segment => segment.servers.size == settings.servers)
-  for number, link in outcome.parliament.chain {
-    expect link.home == segments[number].home
-      or outcome.events.any(((_, event)) => event == :bid_made(link.home, number))
-  }
-
-  // A segment that a city has set out to close gets a successor, unless that city then crashes.
-  var unanswered = Set<City>()
-  for (_, event) in outcome.events {
-    match event {
-      :bid_made(city, number) | :timed_out(city, number) | :bid_renewed(city, number, _) => {
-        if number == outcome.parliament.chain.size { unanswered.add(city) }
-      }
-      :city_crashed(city, _) => unanswered.swap_remove(city)
-      else => {}
-    }
-  }
-
-  expect unanswered.is_empty()
   outcome
 }
 
@@ -157,10 +132,7 @@ fn sitting_at(steps: [(Hundredths, Step)], now: Duration) -> City? {
 
 fn expect_plan_is_kept(unsorted: [(Hundredths, Step)], settings: Settings) {
   text = unsorted.map(((at, step)) => "{seconds(at)} {step.words(settings.servers)}").join("\n")
-  var audit = Audit()
-  outcome = run(settings, plan_of(text, settings.servers), (_, packet) => audit.observe(packet))
-  audit.check(outcome.parliament)
-  expect outcome.is_settled
+  outcome = run_and_audit(settings, plan_of(text, settings.servers), _ => {})
 
   steps = unsorted.sorted_by(timed => timed.0)
   var approved = Set<Translation>(), sittings = List<(City, List<Translation>)>()
