@@ -1,6 +1,12 @@
 // Short ways to write values in tests.
 import ./plan { Plan }
 import ./protocol { Ballot, City, Link, Proposal, Run, Translation }
+import ./settings { Settings }
+
+pub type Few = Int where 0 <= it <= 4
+
+pub const quiet = Settings { moves: 0, crashes: 0, partitions: 0, loss: 0 }
+pub const plan_only = Settings { ..quiet, translations: 0 }
 
 pub fn french(document: Size) -> Translation { Translation { document, language: :french } }
 

@@ -1,6 +1,6 @@
 // These tests check that a run follows its plan.
 import ../protocol { Link }
-import ../samples { french, plan_of }
+import ../samples { french, plan_of, plan_only }
 
 test "lines happen on time, even between ticks, and ties in file order" {
   outcome = planned("1.013 cut Brussels 0.1\n1.013 crash server 2 0\n1.012 crash Brussels 0.001")

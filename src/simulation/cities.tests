@@ -1,6 +1,6 @@
 // These tests check when a city recovers the log, and what's reported of its doings.
 import ../protocol { Link }
-import ../samples { plan_of }
+import ../samples { plan_of, plan_only, quiet }
 
 test "the log recovers by itself from each crash of a sequencer" {
   outcome = audited(Settings { ..quiet, seed: each(0..10), crashes: 30 })

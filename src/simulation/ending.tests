@@ -1,9 +1,9 @@
 // These tests check when a run has settled, and when it has stalled.
 import ../protocol { Link }
-import ../samples { plan_of }
+import ../samples { plan_of, plan_only, quiet }
 
 test "a run waits for an office that has missed a link" {
-  var simulation = Simulation(Settings { ..quiet, translations: 0 })
+  var simulation = Simulation(plan_only)
   simulation.network.cut_off(:luxembourg, until: 3s)
   simulation.bid(:brussels)
   simulation.run_to_end((_, _) => {})
@@ -70,7 +70,7 @@ test "a run has stalled a minute after the trouble ends, or after an office last
 // Luxembourg is cut off while Strasbourg closes this many empty segments. No server hears the
 // links, so Luxembourg has to find each one again by a recovery of its own.
 fn with_a_straggler(segments: Size) -> Simulation {
-  var simulation = Simulation(Settings { ..quiet, translations: 0 })
+  var simulation = Simulation(plan_only)
   edit parliament = simulation.parliament
   for _ in 0..segments {
     parliament.bid(:strasbourg)
@@ -112,7 +112,7 @@ test "any step towards catching up puts off a stall by a minute" (back: Second, 
 }
 
 test "a run that only makes new segments after the trouble ends has stalled" {
-  var simulation = Simulation(Settings { ..quiet, translations: 0 })
+  var simulation = Simulation(plan_only)
   simulation.outages.take_down(:city(:brussels), until: 24h)
   for second in 0..120 { simulation.schedule(1s * second, :bid(:strasbourg)) }
   simulation.run_to_end((_, _) => {})

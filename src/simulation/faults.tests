@@ -1,4 +1,5 @@
 // These tests check that the faults which a run reports really happen.
+import ../samples { quiet }
 
 // Whether the events say that the node is down for all of the time from `start` to `end`.
 fn Simulation.reports_down(

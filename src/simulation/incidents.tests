@@ -1,5 +1,5 @@
 // These tests check that a run has the translations and the trouble that its settings ask for.
-import ../samples { plan_of }
+import ../samples { plan_of, quiet }
 
 test "random translations and incidents are spread over a longer plan's period" {
   settings = Settings { translations: 4, moves: 5, crashes: 5, partitions: 5 }

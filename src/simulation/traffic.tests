@@ -1,5 +1,5 @@
 // These tests check that the network's losses and repeats reach the nodes.
-import ../samples { plan_of }
+import ../samples { plan_of, quiet }
 
 test "with every packet lost, no server hears anything until a second after the last incident" {
   var first_answer: Duration? = none
