@@ -4,24 +4,29 @@ import ./audit { Audit }
 import ./samples { french }
 
 // Delivers packets in order until there are none, and loses those that `arrives` turns down.
-fn Parliament.flush(edit self, arrives: fn(Packet, Node) -> Bool) {
-  while @in_flight.keys().min() is some(ticket) {
-    packet = @in_flight.get(ticket) else panic("it's a key")
-    for node in packet.message.recipients(@server_count) {
-      if arrives(packet, node) { @deliver(ticket, node) }
+pub fn flush(edit parliament: Parliament, arrives: fn(Packet, Node) -> Bool) {
+  while parliament.in_flight.keys().min() is some(ticket) {
+    packet = parliament.in_flight.get(ticket) else panic("it's a key")
+    for node in packet.message.recipients(parliament.server_count) {
+      if arrives(packet, node) { parliament.deliver(ticket, node) }
     }
 
-    @discard(ticket)
+    parliament.discard(ticket)
+  }
+}
+
+// Ticks every node this many times, and flushes the network after each.
+fn Parliament.run_ticks(edit self, count: Size, arrives: fn(Packet, Node) -> Bool) {
+  for _ in 0..count {
+    for segment in 0..@segments.size { @tick_sequencer(segment) }
+    for city in City.all { @tick_city(city) }
+    flush(edit self, arrives)
   }
 }
 
 // Runs on a sound network for a while, without one of the first segment's nodes if it's `lost`.
 fn Parliament.settle(edit self, lost: Node? = none) {
-  for _ in 0..30 {
-    for segment in 0..@segments.size { @tick_sequencer(segment) }
-    for city in City.all { @tick_city(city) }
-    @flush((packet, node) => packet.segment > 0 or node != lost)
-  }
+  @run_ticks(30, (packet, node) => packet.segment > 0 or node != lost)
 }
 
 fn Parliament.expect_everyone_sees(self, chain: [(Size, City)], documents: [Size]) {
@@ -36,7 +41,7 @@ fn with_one_copy() -> Parliament {
   var parliament = Parliament(3)
   parliament.approve(:strasbourg, french(1))
   parliament.tick_city(:strasbourg)
-  parliament.flush((_, node) => node is :sequencer | :server(0))
+  flush(edit parliament, (_, node) => node is :sequencer | :server(0))
   parliament
 }
 
@@ -67,7 +72,7 @@ test "recovery keeps an unacknowledged entry that it finds, and doesn't add it a
 test "an entry that the seal misses goes to the next segment" {
   var parliament = with_one_copy()
   parliament.bid(:brussels)
-  parliament.flush((_, node) => node != :server(0))
+  flush(edit parliament, (_, node) => node != :server(0))
   parliament.settle()
   parliament.expect_everyone_sees([(0, :brussels)], [1])
 }
@@ -75,7 +80,7 @@ test "an entry that the seal misses goes to the next segment" {
 test "a sealed segment's last entry outlives the one server that first held it" {
   var parliament = with_one_copy()
   parliament.bid(:brussels)
-  parliament.flush((packet, _) => packet.message is not :linked(_))
+  flush(edit parliament, (packet, _) => packet.message is not :linked(_))
   parliament.settle(lost: :server(0))
   parliament.expect_everyone_sees([(1, :brussels)], [1])
 }
@@ -83,7 +88,10 @@ test "a sealed segment's last entry outlives the one server that first held it" 
 test "a rival completes the move of a city that crashed just as it won" {
   var parliament = with_one_copy()
   parliament.bid(:brussels)
-  parliament.flush((packet, node) => node != :server(0) and packet.message is not :accepted(_, _))
+  flush(
+    edit parliament,
+    (packet, node) => node != :server(0) and packet.message is not :accepted(_, _),
+  )
   parliament.crash(0, :city(:brussels))
   parliament.bid(:luxembourg)
   parliament.settle(lost: :server(2))
@@ -93,9 +101,9 @@ test "a rival completes the move of a city that crashed just as it won" {
 test "a sequencer that hasn't heard of the move can't acknowledge anything new" {
   var parliament = with_one_copy()
   parliament.bid(:brussels)
-  parliament.flush((_, node) => node is not :server(0) | :city(:strasbourg))
+  flush(edit parliament, (_, node) => node is not :server(0) | :city(:strasbourg))
   parliament.tick_city(:strasbourg)
-  parliament.flush((packet, _) => packet.message is not :refused | :read(_, _))
+  flush(edit parliament, (packet, _) => packet.message is not :refused | :read(_, _))
   expect parliament.segments[0].sequencer?.acknowledged == 0
   expect parliament.offices.all(office => office.log.is_empty())
 }
@@ -103,10 +111,10 @@ test "a sequencer that hasn't heard of the move can't acknowledge anything new" 
 test "a lone mover starts again if the longest copy is lost before anyone has fetched it" {
   var parliament = with_one_copy()
   parliament.bid(:brussels)
-  parliament.flush((packet, node) => node != :server(0) or packet.message is :seal(_))
+  flush(edit parliament, (packet, node) => node != :server(0) or packet.message is :seal(_))
   for _ in 0..15 {
     parliament.tick_city(:brussels)
-    parliament.flush((_, node) => node != :server(0))
+    flush(edit parliament, (_, node) => node != :server(0))
   }
 
   expect parliament.chain == [Link { length: 0, home: :brussels }]
@@ -120,7 +128,7 @@ test "a recovery that has to start again still keeps the log where it is" {
 
     // Server 0 is lost just after it has reported its copy.
     is_lost = parliament.segments[0].servers[0].is_sealed()
-    parliament.flush((packet, node) => {
+    flush(edit parliament, (packet, node) => {
       node != :server(0) or (packet.message is :seal(_) and not is_lost)
     })
 
@@ -138,7 +146,7 @@ test "an office that has every entry but lacks the last link hasn't caught up" {
   expect parliament.is_caught_up()
 
   parliament.bid(:brussels)
-  parliament.flush((packet, node) => packet.message is not :linked(_) or node != :city(city))
+  flush(edit parliament, (packet, node) => packet.message is not :linked(_) or node != :city(city))
   expect parliament.chain.size == 1 and parliament.offices.all(office => office.log.size == 1)
   expect not parliament.is_caught_up()
 
@@ -150,7 +158,7 @@ test "an office that has every entry but lacks the last link hasn't caught up" {
 test "a cancelled bid recovers the log where it is, with the entry that its seal found" {
   var parliament = with_one_copy()
   parliament.bid(:brussels)
-  parliament.flush((_, node) => node is not :server(1) | :server(2))
+  flush(edit parliament, (_, node) => node is not :server(1) | :server(2))
   expect parliament.cancel_bid(:brussels)
   parliament.settle()
   parliament.expect_everyone_sees([(1, :strasbourg)], [1])
@@ -159,7 +167,7 @@ test "a cancelled bid recovers the log where it is, with the entry that its seal
 test "a bid that one server has accepted can't be cancelled, since a recovery may complete it" {
   var parliament = Parliament(3)
   parliament.bid(:brussels)
-  parliament.flush((packet, node) => packet.message is not :propose(_) or node == :server(0))
+  flush(edit parliament, (packet, node) => packet.message is not :propose(_) or node == :server(0))
   expect not parliament.cancel_bid(:brussels)
   parliament.settle(lost: :city(:brussels))
   expect parliament.chain == [Link { length: 0, home: :brussels }]
@@ -230,14 +238,10 @@ fn expect_recovery_after_meddling(server_count: Size, seed: Int) {
   lost = seats[..(server_count - 1) / 2]
 
   for ticket in parliament.in_flight.keys() { parliament.discard(ticket) }
-  for _ in 0..60 {
-    for segment in 0..parliament.segments.size { parliament.tick_sequencer(segment) }
-    for city in City.all { parliament.tick_city(city) }
-    parliament.flush((packet, node) => {
-      audit.observe(packet)
-      not lost.has(node)
-    })
-  }
+  parliament.run_ticks(60, (packet, node) => {
+    audit.observe(packet)
+    not lost.has(node)
+  })
 
   audit.check(parliament)
   for office in parliament.offices {

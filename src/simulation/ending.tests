@@ -1,4 +1,5 @@
 // These tests check when a run has settled, and when it has stalled.
+import ../parliament { flush }
 import ../protocol { Link }
 import ../samples { plan_of, plan_only, quiet }
 
@@ -71,18 +72,11 @@ test "a run has stalled a minute after the trouble ends, or after an office last
 // links, so Luxembourg has to find each one again by a recovery of its own.
 fn with_a_straggler(segments: Size) -> Simulation {
   var simulation = Simulation(plan_only)
-  edit parliament = simulation.parliament
   for _ in 0..segments {
-    parliament.bid(:strasbourg)
-    while parliament.in_flight.keys().min() is some(ticket) {
-      message = parliament.in_flight[ticket].message
-      for node in message.recipients(parliament.server_count) {
-        is_lost = node == :city(:luxembourg) or (node is :server(_) and message is :linked(_))
-        if not is_lost { parliament.deliver(ticket, node) }
-      }
-
-      parliament.discard(ticket)
-    }
+    simulation.parliament.bid(:strasbourg)
+    flush(edit simulation.parliament, (packet, node) => {
+      node != :city(:luxembourg) and not (node is :server(_) and packet.message is :linked(_))
+    })
   }
 
   simulation.next_to_post = simulation.parliament.next_ticket
