@@ -87,11 +87,11 @@ pub fn run(settings: Settings, plan: Plan, watch: fn(Duration, Packet)) -> Outco
   claim never uses Segment.record_bid except [Simulation.bid]
   claim never uses Office.approve except [Simulation.approve]
 
-  // Bids come from a sitting, a line or a task, each of which says below when it may make one.
+  // Bids come from a sitting, a line or an incident, each of which says when it may make one.
   claim never uses Simulation.bid except [
     Simulation.bid_for_sitting,
     Simulation.try_action,
-    Simulation.perform,
+    Simulation.cause,
   ]
   claim never uses Mover.cancel_bid except [Simulation.try_action]
   claim never uses Sittings.begin except [Simulation.try_action]
@@ -124,13 +124,7 @@ fn Simulation.new(settings: Settings, plan: Plan = Plan.empty()) -> Simulation {
     last_to_sit: plan.last_to_sit(),
   }
 
-  for number, translation in random_translations(settings.translations, plan) {
-    simulation.schedule(span / settings.translations * number, :approve(translation))
-  }
-
-  for _ in 0..settings.moves { simulation.schedule_within(span, :race) }
-  for _ in 0..settings.crashes { simulation.schedule_within(span, :crash_something) }
-  for _ in 0..settings.partitions { simulation.schedule_within(span, :cut_off_a_city) }
+  simulation.schedule_incidents(settings, plan, span)
   simulation
 }
 

@@ -70,7 +70,7 @@ test "a cancel that can't take effect is skipped, and changes nothing" {
 test "a race's bids can be cancelled" {
   var simulation = Simulation(plan_only, plan_of("1 cancel Brussels\n1 cancel Luxembourg"))
   simulation.cut_off(:strasbourg, 2s)
-  simulation.perform(:race)
+  simulation.cause(:race)
   simulation.run_to_end((_, _) => {})
   expect simulation.events.count(((_, event)) => event is :bid_cancelled(_, 0)) == 2
   expect simulation.is_settled()

@@ -3,15 +3,7 @@ part of simulation
 
 const tick_period = 50ms
 
-type Task =
-  | approve(Translation)
-  | race
-  | bid(City)
-  | crash_something
-  | crash_city(City)
-  | cut_off_a_city
-  | deliver(Ticket, segment: Size, Node)
-  | discard(Ticket)
+type Task = incident(Incident) | deliver(Ticket, segment: Size, Node) | discard(Ticket)
 
 type Scheduled { at: Duration, task: Task }
 
@@ -51,16 +43,10 @@ fn Simulation.advance_to(edit self, end: Duration, watch: fn(Duration, Packet)) 
 }
 
 fn Simulation.perform(edit self, task: Task) {
-  // Of the tasks, only a race and a random crash bid.
-  claim before Simulation.bid(_, city) { task == :bid(city) or task == :crash_something }
+  claim before Simulation.cause(_, incident) { task == :incident(incident) }
 
   match task {
-    :approve(translation) => @approve(@any_city(), translation)
-    :race => @start_race()
-    :bid(city) => @bid(city)
-    :crash_something => @crash_something()
-    :crash_city(city) => if @outages.is_up(:city(city), @now) { @crash_city(city, @any_downtime()) }
-    :cut_off_a_city => @cut_off(@any_city(), @any_downtime())
+    :incident(incident) => @cause(incident)
     :deliver(ticket, segment, node) => @deliver(ticket, segment, node)
     :discard(ticket) => @parliament.discard(ticket)
   }

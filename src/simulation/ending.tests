@@ -108,7 +108,10 @@ test "any step towards catching up puts off a stall by a minute" (back: Second, 
 test "a run that only makes new segments after the trouble ends has stalled" {
   var simulation = Simulation(plan_only)
   simulation.outages.take_down(:city(:brussels), until: 24h)
-  for second in 0..120 { simulation.schedule(1s * second, :bid(:strasbourg)) }
+  for second in 0..120 {
+    simulation.schedule(1s * second, :incident(:bid(:strasbourg)))
+  }
+
   simulation.run_to_end((_, _) => {})
   expect not simulation.is_settled() and simulation.now == 61s
   expect simulation.parliament.chain.size == 61

@@ -92,7 +92,7 @@ test "a city that's reported to crash forgets its move, and is back on time" {
   city = each(City.all)
   simulation.bid(city)
   expect simulation.parliament.segments[1].movers[Int(city)].phase is :sealing(_, _)
-  simulation.perform(:crash_city(city))
+  simulation.cause(:crash_city(city))
   :city_crashed(hit, downtime) = simulation.last_event() else panic("no crash was reported")
   expect hit == city and simulation.parliament.segments[1].movers[Int(city)].phase is :watching
   simulation.expect_down(:city(city), downtime)
@@ -138,7 +138,7 @@ test "a city that's reported cut off is, with its servers, for just as long as w
   for seed in 0..12 {
     var simulation = after_a_move(seed)
     start = simulation.now
-    simulation.perform(:cut_off_a_city)
+    simulation.cause(:cut_off_a_city)
     :cut_off(city, downtime) = simulation.last_event() else panic("no cut-off was reported")
     victims.add(city)
     expect downtime > 0s

@@ -1,6 +1,24 @@
 // The random translations, races, crashes and cut-offs that the settings ask for.
 part of simulation
 
+type Incident =
+  | approve(Translation)
+  | race
+  | bid(City)  // This is one side of a race.
+  | crash_something
+  | crash_city(City)  // This follows the bid that `crash_something` had the city make.
+  | cut_off_a_city
+
+fn Simulation.schedule_incidents(edit self, settings: Settings, plan: Plan, span: Duration) {
+  for number, translation in random_translations(settings.translations, plan) {
+    @schedule(span / settings.translations * number, :incident(:approve(translation)))
+  }
+
+  for _ in 0..settings.moves { @schedule_within(span, :race) }
+  for _ in 0..settings.crashes { @schedule_within(span, :crash_something) }
+  for _ in 0..settings.partitions { @schedule_within(span, :cut_off_a_city) }
+}
+
 // The first translations that the plan doesn't approve.
 fn random_translations(count: Size, plan: Plan) -> List<Translation> {
   taken = plan.translations()
@@ -19,6 +37,20 @@ fn nth_translation(number: Size) -> Translation {
   Translation {
     document: number / languages.size + 1,
     language: languages[number % languages.size],
+  }
+}
+
+fn Simulation.cause(edit self, incident: Incident) {
+  // Of the incidents, only a race and a random crash bid.
+  claim before Simulation.bid(_, city) { incident == :bid(city) or incident == :crash_something }
+
+  match incident {
+    :approve(translation) => @approve(@any_city(), translation)
+    :race => @start_race()
+    :bid(city) => @bid(city)
+    :crash_something => @crash_something()
+    :crash_city(city) => if @outages.is_up(:city(city), @now) { @crash_city(city, @any_downtime()) }
+    :cut_off_a_city => @cut_off(@any_city(), @any_downtime())
   }
 }
 
@@ -51,9 +83,9 @@ fn Simulation.crash_a_server(edit self, segment: Size) {
   @crash_server(segment, seat, @any_downtime())
 }
 
-fn Simulation.schedule_within(edit self, span: Duration, task: Task) {
+fn Simulation.schedule_within(edit self, span: Duration, incident: Incident) {
   delay = Duration.from_ms(@rng.between(0, span.ms()))
-  @schedule(@now + delay, task)
+  @schedule(@now + delay, :incident(incident))
 }
 
 fn Simulation.any_city(edit self) -> City { City.all[@rng.below(City.all.size)] }

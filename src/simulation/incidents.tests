@@ -4,9 +4,9 @@ import ../samples { plan_of, quiet }
 test "random translations and incidents are spread over a longer plan's period" {
   settings = Settings { translations: 4, moves: 5, crashes: 5, partitions: 5 }
   agenda = Simulation(settings, plan_of("40 cut Brussels 60")).agenda.unordered().map(each => each)
-  expect agenda.filter(each => each.task is :approve(_)).map(each => each.at).sorted()
+  expect agenda.filter(each => each.task is :incident(:approve(_))).map(each => each.at).sorted()
     == [0s, 25s, 50s, 75s]
-  incidents = agenda.filter(each => each.task is not :approve(_)).map(each => each.at)
+  incidents = agenda.filter(each => each.task is not :incident(:approve(_))).map(each => each.at)
   expect incidents.size == 15 and incidents.max() is some(last) and 75s < last <= 100s
 }
 
@@ -38,7 +38,7 @@ test "in a race, the two cities that don't have the log bid within 60 ms" {
   var simulation = after_a_move(each(0..10))
   start = simulation.now
   simulation.events.clear()
-  simulation.perform(:race)
+  simulation.cause(:race)
   simulation.run_to_end((_, _) => {})
   var bidders = List<City>()
   for (at, event) in simulation.events {
@@ -92,8 +92,8 @@ test "a crash or a bid that falls on a machine that's down doesn't happen" {
   for city in City.all { simulation.outages.take_down(:city(city), until: 2s) }
   events = copy simulation.events
   next_ticket = simulation.parliament.next_ticket
-  for _ in 0..20 { simulation.perform(:crash_something) }
-  for city in City.all { simulation.perform(:crash_city(city)) }
+  for _ in 0..20 { simulation.cause(:crash_something) }
+  for city in City.all { simulation.cause(:crash_city(city)) }
   expect simulation.events == events and simulation.parliament.next_ticket == next_ticket
 }
 
@@ -103,7 +103,7 @@ test "a crash that falls on a city that's down doesn't hit it when it comes back
     simulation.outages.take_down(:city(city), until: simulation.now + 1ms)
   }
 
-  for _ in 0..20 { simulation.perform(:crash_something) }
+  for _ in 0..20 { simulation.cause(:crash_something) }
   simulation.run_to_end((_, _) => {})
   expect not simulation.events.any(((_, event)) => event is :city_crashed(_, _))
 }
