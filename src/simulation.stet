@@ -87,12 +87,13 @@ pub fn run(settings: Settings, plan: Plan, watch: fn(Duration, Packet)) -> Outco
   claim never uses Segment.record_bid except [Simulation.bid]
   claim never uses Office.approve except [Simulation.approve]
 
-  // Bids come from a sitting, a line or an incident, each of which says when it may make one.
-  claim never uses Simulation.bid except [
+  // Actions come from the plan, a sitting or an incident. The last two claim which they may take.
+  claim never uses Simulation.try_action except [
+    Simulation.follow_plan,
     Simulation.bid_for_sitting,
-    Simulation.try_action,
     Simulation.cause,
   ]
+  claim never uses Simulation.bid except [Simulation.try_action]
   claim never uses Mover.cancel_bid except [Simulation.try_action]
   claim never uses Sittings.begin except [Simulation.try_action]
 

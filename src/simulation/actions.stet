@@ -1,4 +1,4 @@
-// Carries out the plan's lines, and skips those that can't happen.
+// Carries out actions, whether the plan's lines, a sitting or a random incident asks for them.
 part of simulation
 
 // The plan's lines stay out of the agenda, which doesn't keep ties in order. They come before
@@ -11,9 +11,13 @@ fn Simulation.follow_plan(edit self, watch: fn(Duration, Packet)) {
   }
 }
 
-// Returns false if the action can't happen.
+// Every action comes through here. Returns false if it can't happen.
 fn Simulation.try_action(edit self, action: Action) -> Bool {
-  claim before Simulation.bid(_, city) { action == :bid(city) }
+  // No city bids while it's down. This avoids `can_act_on`, so that one slip can't change both.
+  claim before Parliament.bid(_, city) {
+    action == :bid(city) and (old @outages).is_up(:city(city), old @now)
+  }
+
   claim before Parliament.cancel_bid(_, city) { action == :cancel(city) }
   claim if action is :sit(city) {
     @sittings.current_city() == city
@@ -21,8 +25,8 @@ fn Simulation.try_action(edit self, action: Action) -> Bool {
     @sittings.current_city() == (old @sittings).current_city()
   }
 
+  if target(action) is some(node) and not @can_act_on(node) { return false }
   segment = @parliament.chain.size
-  if target(action) is some(node) and not @is_up(segment, node) { return false }
   match action {
     :approve(city, translation) => @approve(city, translation)
     :sit(city) => @sittings.begin(city, @now)
@@ -47,3 +51,6 @@ fn target(action: Action) -> Node? {
     :crash_server(seat, _) | :lose_server(seat) => :server(seat)
   }
 }
+
+// Nothing happens to a machine that's down. A server or a sequencer is the newest segment's.
+fn Simulation.can_act_on(self, node: Node) -> Bool { @is_up(@parliament.chain.size, node) }

@@ -9,12 +9,6 @@ fn Simulation.approve(edit self, city: City, translation: Translation) {
 }
 
 fn Simulation.bid(edit self, city: City) {
-  claim before Parliament.bid(_, bidder) {
-    bidder == city and (old @outages).is_up(:city(city), old @now)
-  }
-
-  if not @outages.is_up(:city(city), @now) { return }
-
   // This can't call `note`, since the claims only hold again once both of these are done.
   @events.push((@now, :bid_made(city, @parliament.segment_read_by(city))))
   @parliament.bid(city)
@@ -29,20 +23,21 @@ fn Simulation.cancel_bid(edit self, city: City) -> Bool {
 
 fn Simulation.bid_for_sitting(edit self) {
   // Only the sitting city bids, and not while its office is reading a segment in that city.
-  claim before Simulation.bid(simulation, bidder) {
+  claim before Simulation.try_action(simulation, action) {
     parliament = simulation.parliament
-    simulation.sittings.current_city() == bidder
+    action is :bid(bidder)
+      and simulation.sittings.current_city() == bidder
       and parliament.segments[parliament.segment_read_by(bidder)].home != bidder
   }
 
   city = @sittings.current_city() else return
   segment = @parliament.segment_read_by(city)
-  if @mover(segment, city).is_ready_to_bid() { @bid(city) }
+  if @mover(segment, city).is_ready_to_bid() { _ = @try_action(:bid(city)) }
 }
 
 fn Simulation.tick_city(edit self, city: City) {
-  if not @outages.is_up(:city(city), @now) { return }
   segment = @parliament.segment_read_by(city)
+  if not @is_up(segment, :city(city)) { return }
   round = @mover(segment, city).ballot.round
   @parliament.tick_city(city)
   mover = @mover(segment, city)

@@ -1,4 +1,4 @@
-// Takes machines and connections down, whether by the plan or at random.
+// Takes machines and connections down. `try_action` has already checked that the machine is up.
 part of simulation
 
 fn Simulation.is_up(self, segment: Size, node: Node) -> Bool {
@@ -10,7 +10,6 @@ fn Simulation.is_up(self, segment: Size, node: Node) -> Bool {
 }
 
 fn Simulation.crash_sequencer(edit self, segment: Size) {
-  if @parliament.segments[segment].sequencer is none { return }
   @parliament.crash(segment, :sequencer)
   @note(:sequencer_crashed(segment))
 }

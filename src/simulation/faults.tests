@@ -67,7 +67,7 @@ test "a server that's reported to crash loses its memory, and is back on time" {
   for seed in 0..12 {
     var simulation = after_a_move(seed)
     before = copy simulation.parliament.segments[1].servers
-    simulation.crash_a_server(1)
+    simulation.crash_a_server()
     event = simulation.last_event()
     if event is :server_lost(1, seat) {
       simulation.now += 24h

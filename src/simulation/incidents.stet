@@ -41,16 +41,19 @@ fn nth_translation(number: Size) -> Translation {
 }
 
 fn Simulation.cause(edit self, incident: Incident) {
-  // Of the incidents, only a race and a random crash bid.
-  claim before Simulation.bid(_, city) { incident == :bid(city) or incident == :crash_something }
+  // No incident begins a sitting or cancels a bid, and only a race and a random crash bid.
+  claim before Simulation.try_action(_, action) {
+    action is not :sit(_) | :cancel(_)
+      and if action is :bid(city) { incident == :bid(city) or incident == :crash_something }
+  }
 
   match incident {
-    :approve(translation) => @approve(@any_city(), translation)
+    :approve(translation) => _ = @try_action(:approve(@any_city(), translation))
     :race => @start_race()
-    :bid(city) => @bid(city)
+    :bid(city) => _ = @try_action(:bid(city))
     :crash_something => @crash_something()
-    :crash_city(city) => if @outages.is_up(:city(city), @now) { @crash_city(city, @any_downtime()) }
-    :cut_off_a_city => @cut_off(@any_city(), @any_downtime())
+    :crash_city(city) => @crash_a_bidder(city)
+    :cut_off_a_city => _ = @try_action(:cut(@any_city(), @any_downtime()))
   }
 }
 
@@ -62,25 +65,30 @@ fn Simulation.start_race(edit self) {
 }
 
 fn Simulation.crash_something(edit self) {
-  segment = @parliament.chain.size
   match @rng.below(3) {
-    0 => @crash_sequencer(segment)
-    1 => @crash_a_server(segment)
+    0 => _ = @try_action(:crash_sequencer)
+    1 => @crash_a_server()
     else => {
       // A mover only has something to lose in the middle of a move.
       city = @any_city()
-      if not @outages.is_up(:city(city), @now) { return }
-      @bid(city)
-      @schedule_within(50ms, :crash_city(city))
+      if @try_action(:bid(city)) { @schedule_within(50ms, :crash_city(city)) }
     }
   }
 }
 
-fn Simulation.crash_a_server(edit self, segment: Size) {
+// These two stop early so as to draw no random numbers for a crash that `try_action` would refuse.
+// An extra draw would change the rest of the seed's run.
+
+fn Simulation.crash_a_server(edit self) {
   seat = @rng.below(@parliament.server_count)
-  if not @outages.is_up(:server(segment, seat), @now) { return }
-  if @rng.chance(0.5) and @lose_server(segment, seat) { return }
-  @crash_server(segment, seat, @any_downtime())
+  if not @can_act_on(:server(seat)) { return }
+  if @rng.chance(0.5) and @try_action(:lose_server(seat)) { return }
+  _ = @try_action(:crash_server(seat, @any_downtime()))
+}
+
+fn Simulation.crash_a_bidder(edit self, city: City) {
+  if not @can_act_on(:city(city)) { return }
+  _ = @try_action(:crash_city(city, @any_downtime()))
 }
 
 fn Simulation.schedule_within(edit self, span: Duration, incident: Incident) {
