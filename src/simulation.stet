@@ -10,6 +10,7 @@ import ./plan { Action, Line, Plan }
 import ./protocol { City, Language, Node, Seat, Translation }
 import ./segment { Segment }
 import ./settings { Settings }
+import ./shortcuts { Shortcuts }
 import ./sittings { Sitting, Sittings }
 
 part simulation/actions, simulation/cities, simulation/clock, simulation/ending
@@ -35,9 +36,7 @@ type Simulation {
   outages: Outages = Outages(),
   agenda: Heap<Scheduled> = Heap(),
   next_to_post: Ticket = 0,
-  sequencers: List<Size> = [0],  // The segments whose sequencers may still be running.
-  // The segments that each city has heard of before its office reached them, since it last crashed.
-  heard_early: Map<City, Set<Size>> = Map(),
+  shortcuts: Shortcuts = Shortcuts(),  // These are only for speed.
   events: List<(Duration, Event)> = [],
 }
   // The events tell of every bid that can still move the log.

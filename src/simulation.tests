@@ -85,5 +85,6 @@ test "a run doesn't hold on to old packets or stopped sequencers" {
   var simulation = Simulation(troubled(1))
   simulation.run_to_end((_, _) => {})
   expect simulation.parliament.next_ticket > 2000 and simulation.parliament.in_flight.size < 100
-  expect simulation.parliament.chain.size > 10 and simulation.sequencers.size <= 2
+  expect simulation.parliament.chain.size > 10
+  expect simulation.shortcuts.running_sequencers.size <= 2
 }

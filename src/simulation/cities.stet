@@ -50,6 +50,15 @@ fn Simulation.tick_city(edit self, city: City) {
   }
 }
 
+// Records what the packet leads to: the office may read entries, or the mover may complete a link.
+fn Simulation.deliver_to_city(edit self, ticket: Ticket, city: City) {
+  already_read = @parliament.offices[Int(city)].log.size
+  newest = @parliament.chain.size
+  @parliament.deliver(ticket, :city(city))
+  @sittings.record_reading(city, @parliament.offices[Int(city)].log[already_read..], @now)
+  if @parliament.chain.get(newest) is some(link) { @note(:linked(newest, link)) }
+}
+
 fn Simulation.mover(self, segment: Size, city: City) -> read Mover {
   @parliament.segments[segment].movers[Int(city)]
 }

@@ -15,8 +15,8 @@ fn Simulation.schedule(edit self, at: Duration, task: Task) {
 
 fn Simulation.run_one_tick(edit self, watch: fn(Duration, Packet)) {
   @follow_plan(watch)
-  @sequencers.retain(segment => @parliament.segments[segment].sequencer is not none)
-  for segment in @sequencers { @parliament.tick_sequencer(segment) }
+  @shortcuts.update_sequencers(@parliament)
+  for segment in @shortcuts.running_sequencers { @parliament.tick_sequencer(segment) }
   for city in City.all { @tick_city(city) }
   @bid_for_sitting()
   @post_new_packets(watch)

@@ -80,7 +80,7 @@ fn with_a_straggler(segments: Size) -> Simulation {
   }
 
   simulation.next_to_post = simulation.parliament.next_ticket
-  simulation.sequencers = [segments]
+  simulation.shortcuts = Shortcuts(first_sequencer: segments)
   simulation
 }
 

@@ -28,15 +28,11 @@ fn Simulation.lose_server(edit self, segment: Size, seat: Seat) -> Bool {
   true
 }
 
-// The office keeps everything on disk, so it's the city's movers that lose their place. A city may
-// be very far behind, and a mover ahead of its office has nothing to lose until it hears a packet.
+// The office keeps everything on disk, so it's the city's movers that lose their place.
 fn Simulation.crash_city(edit self, city: City, downtime: Duration) {
   @note(:city_crashed(city, downtime))
   @parliament.crash(@parliament.segment_read_by(city), :city(city))
-  if @heard_early.swap_remove(city) is some(segments) {
-    for segment in segments { @parliament.crash(segment, :city(city)) }
-  }
-
+  for segment in @shortcuts.take_heard_early(city) { @parliament.crash(segment, :city(city)) }
   @outages.take_down(:city(city), until: @now + downtime)
 }
 

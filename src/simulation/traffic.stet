@@ -32,21 +32,11 @@ fn location(node: Node, home: City) -> City {
 
 fn Simulation.deliver(edit self, ticket: Ticket, segment: Size, node: Node) {
   if not @is_up(segment, node) { return }
-  was_last = segment == @parliament.chain.size
-  if node is :city(city) {
-    if segment > @parliament.segment_read_by(city) {
-      @heard_early.get_or_insert(city, Set()).add(segment)
+  match node {
+    :server(_) | :sequencer => @parliament.deliver(ticket, node)
+    :city(city) => {
+      @shortcuts.record_delivery(@parliament, city, segment)
+      @deliver_to_city(ticket, city)
     }
-
-    known = @parliament.offices[Int(city)].log.size
-    @parliament.deliver(ticket, node)
-    @sittings.record_reading(city, @parliament.offices[Int(city)].log[known..], @now)
-  } else {
-    @parliament.deliver(ticket, node)
-  }
-
-  if was_last and @parliament.chain.get(segment) is some(link) {
-    @note(:linked(segment, link))
-    @sequencers.push(segment + 1)
   }
 }
