@@ -2,7 +2,7 @@
 set -eu
 # Whichever city falls far behind, and however it does, the run takes about as long as if it had
 # kept up.
-. "$(dirname "$0")/timing.sh"
+. "$(dirname "$0")/speed_helpers.sh"
 
 # The first city falls behind, while the other two pass the log between them for an hour.
 try_behind() {

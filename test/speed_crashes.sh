@@ -1,7 +1,7 @@
 #!/bin/sh
 set -eu
 # Crashes of a city that's far behind don't slow a run much.
-. "$(dirname "$0")/timing.sh"
+. "$(dirname "$0")/speed_helpers.sh"
 
 awk 'BEGIN {
   print "0 cut Brussels 86400"
