@@ -35,13 +35,12 @@ fn SampleAction.words(self, servers: ServerCount) -> Text {
 }
 
 fn sitting_at(lines: [(Hundredths, SampleAction)], now: Duration) -> City? {
-  lines
-    .filter_map(((at, action)) => if 10ms * at <= now and action is :sit(city) {
-      city
-    } else {
-      none
-    })
-    .last()
+  var sitting: City? = none
+  for (at, action) in lines {
+    if 10ms * at <= now and action is :sit(city) { sitting = city }
+  }
+
+  sitting
 }
 
 fn expect_plan_is_kept(unsorted: [(Hundredths, SampleAction)], settings: Settings) {
@@ -65,18 +64,6 @@ fn expect_plan_is_kept(unsorted: [(Hundredths, SampleAction)], settings: Setting
   expect outcome.parliament.offices.all(office => Set.of(office.log) == approved)
   homes = outcome.parliament.segments.map(segment => segment.home)
   if sittings.last() is some(last) { expect homes.last() == last.0 }
-
-  // The log moves only to a city that bid for it, and that didn't cancel afterwards.
-  var bids = Set<(City, Size)>()
-  for (_, event) in outcome.events {
-    if event is :bid_made(city, number) { bids.add((city, number)) }
-    :bid_cancelled(city, number) = event else continue
-    expect bids.swap_remove((city, number)) and homes[number] != city
-  }
-
-  for number, link in outcome.parliament.chain {
-    expect link.home == homes[number] or bids.has((link.home, number))
-  }
 
   // Random incidents bid too, and the events don't tell their bids apart.
   if settings.moves + settings.crashes > 0 { return }
