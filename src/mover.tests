@@ -1,4 +1,4 @@
-import ./samples { ballot_of, bid }
+import ./samples { ballot_of, proposal_of }
 
 // Brussels's mover for a segment in Strasbourg, sealing it in the given round.
 fn sealing(round: Size, server_count: Size = 3) -> Mover {
@@ -13,7 +13,7 @@ fn Mover.hear(edit self, seat: Seat, count: Size, vote: Proposal? = none) -> Mes
 
 test "a move seals a majority, ends the segment at the longest copy, and wins a vote" {
   var mover = sealing(1)
-  proposal = bid(1, :brussels, 7)
+  proposal = proposal_of(1, :brussels, 7)
   expect mover.hear(0, 7) is none
   expect mover.hear(0, 7) is none
   expect mover.tick() == :seal(proposal.ballot)
@@ -27,16 +27,16 @@ test "a move seals a majority, ends the segment at the longest copy, and wins a 
 
 test "a mover carries through the latest vote in place of its own wish" {
   var mover = sealing(3, server_count: 5)
-  latest = bid(2, :luxembourg, 4)
-  _ = mover.hear(0, 9, bid(1, :luxembourg, 9))
+  latest = proposal_of(2, :luxembourg, 4)
+  _ = mover.hear(0, 9, proposal_of(1, :luxembourg, 9))
   _ = mover.hear(1, 4, latest)
-  expect mover.hear(2, 6, bid(2, :strasbourg, 6))
+  expect mover.hear(2, 6, proposal_of(2, :strasbourg, 6))
     == :propose(Proposal { ballot: ballot_of(3, :brussels), link: latest.link })
 }
 
 test "answers to an earlier attempt don't count" {
   var mover = sealing(2)
-  earlier = bid(1, :brussels, 0)
+  earlier = proposal_of(1, :brussels, 0)
   for seat in 0..3 {
     expect mover.receive(:sealed(seat, earlier.ballot, Report { count: 0, vote: none })) is none
   }
@@ -44,7 +44,7 @@ test "answers to an earlier attempt don't count" {
   _ = mover.receive(:outbid(:brussels, ballot_of(1, :luxembourg)))
   for seat in 0..2 { _ = mover.hear(seat, 0) }
   for seat in 0..3 { expect mover.receive(:accepted(seat, earlier)) is none }
-  expect mover.tick() == :propose(bid(2, :brussels, 0))
+  expect mover.tick() == :propose(proposal_of(2, :brussels, 0))
 }
 
 test "a mover that's outbid gives way, and bids higher next time, even after a crash" {
@@ -143,7 +143,7 @@ test "only a city's own bid to take the log from another can be cancelled" {
 
 test "a bid is over once its city crashes or hears that it has lost" {
   var mover = sealing(2, server_count: 1)
-  rival = bid(1, :luxembourg, 0)
+  rival = proposal_of(1, :luxembourg, 0)
   match each(0..4) {
     0 => mover.crash()
     1 => _ = mover.receive(:outbid(:brussels, ballot_of(2, :luxembourg)))
@@ -156,7 +156,7 @@ test "a bid is over once its city crashes or hears that it has lost" {
 
 test "a city that has proposed itself can't cancel, even a renewed bid or one after a crash" {
   var mover = sealing(1, server_count: 1)
-  expect mover.hear(0, 0) == :propose(bid(1, :brussels, 0))
+  expect mover.hear(0, 0) == :propose(proposal_of(1, :brussels, 0))
   mover.expect_cannot_cancel()
 
   for _ in 0..10 { _ = mover.tick() }
@@ -170,7 +170,8 @@ test "a city that has proposed itself can't cancel, even a renewed bid or one af
 
 test "a city that has only proposed other homes can cancel its next bid" {
   var mover = sealing(2, server_count: 1)
-  expect mover.hear(0, 0, bid(1, each(City.strasbourg, City.luxembourg), 0)) is some(:propose(_))
+  expect mover.hear(0, 0, proposal_of(1, each(City.strasbourg, City.luxembourg), 0))
+    is some(:propose(_))
   _ = mover.begin(:brussels)
   expect mover.cancel_bid()
 }

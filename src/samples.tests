@@ -17,7 +17,7 @@ pub fn run_at(offset: Size, documents: [Size]) -> Run {
 pub fn ballot_of(round: Size, city: City) -> Ballot { Ballot { round, city } }
 
 // A city's proposal to end the segment at `length`, and bring the log to itself.
-pub fn bid(round: Size, city: City, length: Size) -> Proposal {
+pub fn proposal_of(round: Size, city: City, length: Size) -> Proposal {
   Proposal { ballot: ballot_of(round, city), link: Link { length, home: city } }
 }
 

@@ -1,4 +1,4 @@
-import ./samples { ballot_of, bid, run_at }
+import ./samples { ballot_of, proposal_of, run_at }
 
 fn holding(documents: [Size]) -> Server {
   var server = Server(0)
@@ -48,7 +48,7 @@ test "a sealed server confirms nothing more, even after a crash" {
 
 test "promises and votes survive a crash" {
   var server = holding([1])
-  first = bid(1, :brussels, 1)
+  first = proposal_of(1, :brussels, 1)
   rival = ballot_of(1, :luxembourg)
   expect server.receive(:propose(first)) == :accepted(0, first)
   server.crash()
@@ -60,7 +60,7 @@ test "promises and votes survive a crash" {
 
 test "a server votes for a link only once it holds the whole segment" {
   var server = holding([1])
-  proposal = bid(1, :brussels, 3)
+  proposal = proposal_of(1, :brussels, 3)
   expect server.receive(:propose(proposal)) == :fetch(0, 1)
   expect server.receive(:fetched(0, run_at(1, [2]))) is none
   expect server.receive(:fetched(0, run_at(1, [2, 3]))) == :accepted(0, proposal)
@@ -69,7 +69,7 @@ test "a server votes for a link only once it holds the whole segment" {
 test "a proposal that's outbid while it waits for entries isn't accepted" {
   var server = holding([1])
   rival = ballot_of(2, :strasbourg)
-  _ = server.receive(:propose(bid(1, :brussels, 2)))
+  _ = server.receive(:propose(proposal_of(1, :brussels, 2)))
   _ = server.receive(:seal(rival))
   expect server.receive(:fetched(0, run_at(1, [2]))) == :outbid(:brussels, rival)
 }
