@@ -337,7 +337,14 @@ fn Parliament.send_requests(edit self, city: City) {
   }
 
   segment = @segment_read_by(city)
-  for message in @offices[Int(city)].requests() {
+  for sent, message in @offices[Int(city)].requests() {
+    // These keep the proof quick.
+    invariant @next_ticket == old @next_ticket + sent
+    invariant every index in 0..sent {
+      @in_flight.get(old @next_ticket + index)
+        == Packet { segment, sender: :city(city), message: office.requests()[index] }
+    }
+
     @segments[segment].record_request(message)
     @send(Packet { segment, sender: :city(city), message })
   }
